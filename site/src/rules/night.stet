@@ -1,0 +1,37 @@
+// The six nights of the bloom.
+import ./lump { Lump, crumbs_per_cm }
+import ./trail { step_cm }
+
+// `hall` is the distance from the flower to the beetles in centimeters, `seconds` is how long the
+// bloom lasts, and `quota` is how many visitors have to faint for a rosette.
+pub table Night | title: Str | hall: Int | visitors: Int | quota: Int | prams: Int | fans: Int
+    | has_gardener: Bool | seconds: Int {
+  first  | "Members’ Preview"    | 4000 | 15 | 9  | 1 | 0 | false | 55
+  second | "Word Gets Round"     | 4800 | 20 | 14 | 1 | 0 | false | 60
+  third  | "Some Fresh Air"      | 5600 | 25 | 18 | 2 | 3 | false | 70
+  fourth | "Mr Mulch Has a Cold" | 6400 | 30 | 23 | 2 | 2 | true  | 75
+  fifth  | "The Coach Party"     | 7200 | 38 | 30 | 3 | 4 | true  | 80
+  sixth  | "The Mayor’s Gala"    | 8000 | 46 | 38 | 4 | 6 | true  | 85
+}
+
+pub fn Night.number(self) -> Int { Int(self) + 1 }
+pub fn Night.next(self) -> Night? { Night.all.get(Int(self) + 1) }
+
+// Each night's queue is longer than any before it.
+claim every early: Night {
+  every late: Night {
+    if early.number() < late.number() { early.visitors < late.visitors }
+  }
+}
+
+// A stink that goes dead straight and touches nobody leaves a road this wide, in centimeters.
+pub const widest = 96
+
+// The whole queue would pinch off a third of the lump.
+pub fn Night.lump(self) -> Lump {
+  whole = @hall / step_cm * widest * crumbs_per_cm
+  Lump(whole, whole / (3 * @visitors))
+}
+
+expect Night.first.lump().whole == 48_000_000
+expect Night.fifth.next() == Night.sixth and Night.sixth.next() is none
