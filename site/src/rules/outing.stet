@@ -1,0 +1,64 @@
+// The first half of a night, in which the stink goes looking for beetles.
+import ./clutter { drop_belongings }
+import ./glasshouse { Glasshouse }
+import ./happening { Happening }
+import ./stink { Stink }
+import ./ticks { ticks_per_second }
+import ./trail { Trail, step_length }
+import ./vector { Vector, toward }
+
+// A faint adds to the chain if it comes this soon after the last.
+const chain_ticks = ticks_per_second * 8 / 5
+
+pub data Outing { stink: Stink = Stink {}, chain: Int = 0, longest_chain: Int = 0 }
+pub type Progress = searching | found_beetles | snapped
+
+// With no wish, the stink carries on the way that it's going.
+pub fn Outing.advance(
+  edit self,
+  edit trail: Trail,
+  edit house: Glasshouse,
+  wish: Vector?,
+  edit happenings: List<Happening>,
+) -> Progress {
+  wind = house.wind_at(trail.tip())
+  way = if wish is some(aim) {
+    aim.unit() + wind * 0.8
+  } else {
+    toward(@stink.heading) + wind * 0.06
+  }
+
+  if not @stink.squirt(edit trail, house.garden, way) { return :snapped }
+  @graze(edit trail, edit house, edit happenings)
+  house.crowd.barge(trail.tip(), 66.0)
+  if trail.tip().x >= house.garden.length { :found_beetles } else { :searching }
+}
+
+fn Outing.graze(
+  edit self,
+  edit trail: Trail,
+  edit house: Glasshouse,
+  edit happenings: List<Happening>,
+) {
+  index = house.crowd.nose_near(trail.tip()) else return
+
+  // A stink with no pinch to spare is too faint to notice.
+  if not trail.pinch() { return }
+  is_chained = house.crowd.fallen.last() is some(last) and house.tick - last.tick <= chain_ticks
+  @chain = if is_chained { @chain + 1 } else { 1 }
+  @longest_chain = max(@longest_chain, @chain)
+  @stink.burst = 1.0
+
+  heading = toward(@stink.heading)
+  visitor = house.crowd.faint(index, trail.tip(), heading, house.tick)
+  if drop_belongings(edit house.props, visitor, heading) {
+    happenings.push(:pram_loose(visitor.place))
+  }
+
+  happenings.push(:fainted(visitor, @chain))
+}
+
+// How much farther the lump would stretch than a straight line to the beetles, in centimeters.
+pub fn slack(trail: Trail, house: Glasshouse) -> F64 {
+  F64(trail.lump.steps_left()) * step_length - (house.garden.length - trail.tip().x)
+}

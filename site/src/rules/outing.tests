@@ -1,0 +1,85 @@
+import ./crowd { Crowd }
+import ./clutter { park_prams }
+import ./gardener { Gardener }
+import ./lump { Lump }
+import ./vector { xy }
+import ./visitor { Visitor, Who }
+
+data Run {
+  outing: Outing = Outing {},
+  trail: Trail,
+  house: Glasshouse,
+  happenings: List<Happening> = [],
+}
+
+// A hall with no beds, and with these people's noses on the straight line out of the flower.
+fn hall_with(people: [Who], crumbs: Int = 48_000_000) -> Run {
+  queue = List.filled_by(people.size, i => {
+    Visitor { ticket: i, who: people[i], place: xy(300.0 + 200.0 * F64(i), people[i].height) }
+  })
+
+  var house = Glasshouse { ..Glasshouse(:first), props: park_prams(queue), crowd: Crowd(queue) }
+  house.garden.beds = []
+  Run { trail: Trail(Lump(crumbs, 1_000_000)), house }
+}
+
+fn Run.drift(edit self, seconds: Int) -> Progress {
+  for _ in 0..seconds * ticks_per_second {
+    @house.advance(edit @happenings)
+    progress = @outing.advance(edit @trail, edit @house, xy(1, 0), edit @happenings)
+    if progress != :searching { return progress }
+  }
+
+  :searching
+}
+
+test "an untouched stink finds the beetles with the widest road" {
+  var run = hall_with([])
+  expect run.drift(30) == :found_beetles
+  expect run.trail.length() == 4000.0 and run.trail.lump.width() == 96.0
+}
+
+test "each nose gives a burst of speed, loses a hat, and takes 2 cm off the road" {
+  var plain = hall_with([]), greedy = hall_with([:vicar, :aunt])
+  _ = plain.drift(3)
+  _ = greedy.drift(3)
+  expect greedy.trail.length() > plain.trail.length() + 150.0
+  expect greedy.drift(30) == :found_beetles
+  expect greedy.trail.lump.width() == 92.0 and greedy.outing.longest_chain == 2
+  expect greedy.house.props.map(prop => prop.kind) == [:hat(:vicar), :hat(:aunt)]
+  expect greedy.house.props.all(hat => hat.rolled > 150.0 and not hat.is_rolling())
+}
+
+test "a pram stays put until its nanny faints" {
+  var run = hall_with([:nanny])
+  _ = run.drift(1)
+  expect run.house.props[0].rolled == 0.0
+  _ = run.drift(5)
+  expect run.house.props[0].rolled > 600.0
+  expect run.happenings.count(it => it is :pram_loose(_)) == 1
+}
+
+test "a lump that's too small for the hall goes unnoticed, and snaps" {
+  var run = hall_with([:vicar], crumbs: 1_200_000)
+  expect slack(run.trail, run.house) == -3600.0
+  expect run.drift(30) == :snapped
+  expect run.trail.length() == 400.0 and run.house.crowd.fallen.is_empty()
+}
+
+test "the gardener notices nothing, even with the stink up his nose" {
+  var run = hall_with([])
+  gardener = Gardener { beat: 250.0 }
+  run.house.gardener = gardener
+  _ = run.drift(1)
+  expect run.trail.tip().distance_to(gardener.nose(run.house.tick)) < 70.0
+  _ = run.drift(1)
+  expect run.trail.lump.pinched == 0 and run.outing.stink.burst == 0.0 and run.happenings.is_empty()
+}
+
+test "the gardener's sneeze blows the stink off its line" {
+  var run = hall_with([])
+  run.house.gardener = Gardener { beat: 600.0 }
+  _ = run.drift(4)
+  expect run.happenings.count(it => it is :sneezed(_)) == 1
+  expect run.trail.tip().y < -30.0
+}
