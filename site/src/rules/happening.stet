@@ -1,3 +1,4 @@
+import ./beetle { Breed }
 import ./vector { Vector }
 import ./visitor { Visitor }
 
@@ -6,3 +7,6 @@ pub type Happening =
   | fainted(visitor: Visitor, chain: Int)
   | pram_loose(place: Vector)
   | sneezed(place: Vector)
+  | bounced(breed: Breed, ticket: Int, place: Vector)
+  | bumped(breed: Breed, place: Vector)
+  | tumbled(breed: Breed, place: Vector)
