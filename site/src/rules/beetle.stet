@@ -37,6 +37,7 @@ pub table Breed | title: Str   | pace: F64 {
 
 pub data Beetle {
   breed: Breed,
+  pace: F64,
   to_go: Int,
   // How far it is to the right of the road's middle.
   lane: F64 = 0.0,
@@ -51,7 +52,7 @@ pub data Beetle {
 pub fn Beetle.new(breed: Breed, trail: Trail, lead: Int = 0, lane: F64 = 0.0) -> Beetle {
   steps = max(trail.lump.steps - lead, 1)
   heading = trail.homeward_at(F64(steps) * step_length).angle()
-  Beetle { breed, to_go: steps * step_cm * hairs_per_cm, lane, heading }
+  Beetle { breed, pace: breed.pace, to_go: steps * step_cm * hairs_per_cm, lane, heading }
 }
 
 pub fn Beetle.is_home(self) -> Bool { @to_go <= 0 }
@@ -63,7 +64,7 @@ pub fn Beetle.place(self, trail: Trail) -> Vector {
 }
 
 // A fat road is a fast one.
-fn Beetle.top_speed(self, trail: Trail) -> F64 { (290.0 + trail.lump.width() * 1.2) * @breed.pace }
+fn Beetle.top_speed(self, trail: Trail) -> F64 { (290.0 + trail.lump.width() * 1.2) * @pace }
 
 // Moves on for a tick. With a wish it dashes that way, and with none it follows its nose.
 pub fn Beetle.run(edit self, trail: Trail, wish: Vector?, wind: Vector) {

@@ -16,6 +16,8 @@ pub type Crowd { pub readonly standing: List<Visitor>, pub readonly fallen: List
 
 pub fn Crowd.new(take standing: List<Visitor>) -> Crowd { Crowd { standing, fallen: [] } }
 
+pub fn Crowd.size(self) -> Int { @standing.size + @fallen.size }
+
 pub fn Crowd.nose_near(self, place: Vector) -> Int? {
   @standing.find_where(visitor => visitor.nose().distance_to(place) < graze_radius)
 }

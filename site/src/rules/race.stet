@@ -3,6 +3,7 @@ import ./beetle { Beetle, Breed, crawl, trot, trot_speed }
 import ./clutter { Prop }
 import ./glasshouse { Glasshouse }
 import ./happening { Happening }
+import ./night { Night }
 import ./ticks { tick_seconds }
 import ./trail { Trail }
 import ./vector { Vector, toward }
@@ -13,10 +14,13 @@ const boots_radius = 48.0
 
 pub data Race { player: Beetle, rivals: List<Beetle> }
 
-// The player starts at the very end of the trail, and the slowest rival starts in front.
-pub fn Race.new(trail: Trail) -> Race {
+// The player starts at the very end of the trail, and the slowest rival starts in front. The rivals
+// get hungrier each night.
+pub fn Race.new(trail: Trail, night: Night) -> Race {
+  hunger = 0.85 + 0.022 * F64(Int(night))
   rivals = Breed.all.filter(breed => breed != :you).map(breed => {
-    Beetle(breed, trail, lead: 6 * Int(breed), lane: favorite_lane(breed, trail))
+    rival = Beetle(breed, trail, lead: 6 * Int(breed), lane: favorite_lane(breed, trail))
+    Beetle { ..rival, pace: breed.pace * hunger }
   })
 
   Race { player: Beetle(:you, trail), rivals }

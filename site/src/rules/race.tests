@@ -53,7 +53,7 @@ test "the gardener's boots cost time too" {
 }
 
 test "the player starts last, and moves up for each rival that's passed" {
-  var race = Race(straight())
+  var race = Race(straight(), :first)
   expect race.position() == 5
   race.player.to_go = race.rivals[1].to_go - 1
   expect race.position() == 3

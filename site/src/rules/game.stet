@@ -1,0 +1,132 @@
+// One night, from the flower's opening to the last beetle's return.
+import ./beetle { crawl, trot }
+import ./glasshouse { Glasshouse }
+import ./happening { Happening }
+import ./night { Night }
+import ./outing { Outing }
+import ./race { Race }
+import ./ticks { ticks_per_second }
+import ./trail { Trail }
+import ./vector { Vector }
+
+pub const opening_ticks = 2 * ticks_per_second
+pub const hatching_ticks = 3 * ticks_per_second
+
+pub type Ending = home(position: Int) | collapsed | snapped
+pub type Stage = opening | seeping | hatching | racing | over(Ending)
+
+pub type Game {
+  pub readonly night: Night,
+  pub readonly house: Glasshouse,
+  // There's only the one trail. The stink lays it, and the beetles run on it.
+  pub readonly trail: Trail,
+  pub readonly outing: Outing = Outing {},
+  pub readonly race: Race? = none,
+  pub readonly stage: Stage = :opening,
+  pub readonly stage_ticks: Int = 0,
+  // The ticks that are left before the bloom collapses.
+  pub readonly bloom: Int,
+  // The ticks that were added to those when the race began.
+  pub readonly reprieve: Int = 0,
+}
+
+pub fn Game.new(night: Night) -> Game {
+  bloom = night.seconds * ticks_per_second
+  Game { night, house: Glasshouse(night), trail: Trail(night.lump()), bloom }
+}
+
+// Where the player is, as a stink or as a beetle.
+pub fn Game.place(self) -> Vector {
+  if @race is some(race) { race.player.place(@trail) } else { @outing.stink.place(@trail) }
+}
+
+pub fn Game.seconds_left(self) -> Int { @bloom.ceil_div(ticks_per_second) }
+
+// The player is an upright beetle, and could trot the rest of the way before the bloom collapses.
+spec fn can_trot_home(game: Game) -> Bool {
+  race = game.race else return false
+  (game.stage == :hatching or game.stage == :racing)
+    and race.player.tumble == 0
+    and race.player.to_go < trot * game.bloom
+}
+
+spec fn to_go(game: Game) -> Int {
+  if game.race is some(race) { race.player.to_go } else { 0 }
+}
+
+// Plays one tick. `wish` is the way that the player is steering, if they are.
+pub fn Game.advance(edit self, wish: Vector?, edit happenings: List<Happening>) {
+  // The route is never redrawn, and it's left exactly as it is once the beetles are found.
+  claim @trail.points.size >= old @trail.points.size
+  claim every i, point in old @trail.points { identical(@trail.points[i], point) }
+  claim if old @stage != :seeping { identical(@trail, old @trail) }
+  claim if old @stage != :opening and old @stage != :seeping {
+    @stage != :opening and @stage != :seeping
+  }
+
+  // Everyone stays where they fell, and nobody goes missing.
+  claim @house.crowd.fallen.size >= old @house.crowd.fallen.size
+  claim every i, body in old @house.crowd.fallen { identical(@house.crowd.fallen[i], body) }
+  claim @house.crowd.size() == old @house.crowd.size()
+
+  // There's one lump, and each faint costs it one pinch.
+  claim @trail.lump.whole == old @trail.lump.whole
+  claim @trail.lump.pinched - old @trail.lump.pinched
+    == (@house.crowd.fallen.size - old @house.crowd.fallen.size) * old @trail.lump.pinch_size
+
+  // The course can always be finished. Every race begins with time to trot home, a beetle that
+  // isn't steered keeps that until it's there, and no beetle is ever stuck.
+  claim if old @stage == :seeping and @stage == :hatching { can_trot_home(self) }
+  claim if can_trot_home(old self) and wish is none {
+    can_trot_home(self) or @stage is :over(:home(_))
+  }
+
+  claim if old @stage == :racing { to_go(self) <= max(to_go(old self) - crawl, 0) }
+
+  @stage_ticks += 1
+  @house.advance(edit happenings)
+  match @stage {
+    :opening => if @stage_ticks >= opening_ticks { @begin(:seeping) }
+    :seeping => @seep(wish, edit happenings)
+    :hatching => if @stage_ticks >= hatching_ticks { @begin(:racing) }
+    :racing => @run_race(wish, edit happenings)
+    :over(:home(_)) => if edit @race is some(race) {
+      race.move_rivals(@trail, edit @house, edit happenings)
+    }
+    :over(_) => {}
+  }
+}
+
+fn Game.begin(edit self, stage: Stage) {
+  @stage = stage
+  @stage_ticks = 0
+}
+
+fn Game.seep(edit self, wish: Vector?, edit happenings: List<Happening>) {
+  @bloom -= 1
+  match @outing.advance(edit @trail, edit @house, wish, edit happenings) {
+    :found_beetles => @hatch()
+    :snapped => @begin(:over(:snapped))
+    :searching => if @bloom <= 0 { @begin(:over(:collapsed)) }
+  }
+}
+
+// With beetles on the way, a flagging bloom holds on for as long as it takes to trot home.
+fn Game.hatch(edit self) {
+  race = Race(@trail, @night)
+  @reprieve = max(race.player.to_go / trot + ticks_per_second - @bloom, 0)
+  @bloom += @reprieve
+  @race = race
+  @begin(:hatching)
+}
+
+fn Game.run_race(edit self, wish: Vector?, edit happenings: List<Happening>) {
+  edit race = @race else panic("a race is set up before it's run")
+  @bloom -= 1
+
+  // The player moves first, and so wins a dead heat.
+  race.move_player(@trail, edit @house, wish, edit happenings)
+  if race.player.is_home() { return @begin(:over(:home(race.position()))) }
+  race.move_rivals(@trail, edit @house, edit happenings)
+  if @bloom <= 0 { @begin(:over(:collapsed)) }
+}

@@ -1,0 +1,66 @@
+import math { tau }
+import ./players { careful, come_home, go_out, greedy, hands_off, hold, played, straight }
+import ./vector { toward, xy }
+
+fn up_to_quota(game: Game) -> Vector? {
+  if game.house.crowd.fallen.size < game.night.quota { greedy(game) } else { straight(game) }
+}
+
+test "a good player can win any night, and floor its quota on the way" {
+  night = each(Night.all)
+  game = played(night, up_to_quota, careful)
+  expect game.stage == :over(:home(1))
+  expect game.house.crowd.fallen.size >= night.quota
+}
+
+test "any scribble that reaches the beetles is kept, and can be trotted home" (
+  night: Night,
+  turns: [u8; 10],
+) {
+  set_time_limit(120s)
+  var game = Game(night)
+  hold(edit game, none, opening_ticks)
+  for turn in turns {
+    hold(edit game, greedy(game), 130)
+    hold(edit game, toward(F64(turn % 16) / 16.0 * tau), 100)
+  }
+
+  go_out(edit game, straight)
+  expect game.stage == :hatching
+  (route, fallen) = (copy game.trail.points, copy game.house.crowd.fallen)
+  come_home(edit game, hands_off)
+  expect game.stage is :over(:home(_))
+  expect game.trail.points == route and game.house.crowd.fallen == fallen
+  expect fallen.all(body => route.has(body.belly))
+}
+
+test "greed makes the road longer and thinner" {
+  plain = played(:first, straight, hands_off).trail
+  swerving = played(:first, greedy, hands_off).trail
+  expect swerving.length() > plain.length() and swerving.lump.width() < plain.lump.width() - 15.0
+}
+
+fn in_circles(game: Game) -> Vector? { xy(400, -120) - game.place() }
+
+test "the bloom collapses on a stink that dawdles" {
+  game = played(:first, in_circles, hands_off)
+  expect game.stage == :over(:collapsed) and game.race is none and game.seconds_left() == 0
+}
+
+test "a stink that feeds every nose and then wanders snaps" {
+  game = played(
+    :first,
+    it => if it.house.crowd.fallen.size < 14 { greedy(it) } else { in_circles(it) },
+    hands_off,
+  )
+  expect game.stage == :over(:snapped)
+}
+
+test "a late stink is given time to trot home, but not to keep falling off" {
+  var game = Game(:first)
+  go_out(edit game, it => if it.seconds_left() > 24 { in_circles(it) } else { straight(it) })
+  expect game.stage == :hatching and game.seconds_left() > 30
+  (wish, ending) = each<(Vector?, Ending)>((none, :home(5)), (xy(0, 1), :collapsed))
+  come_home(edit game, _ => wish)
+  expect game.stage == :over(ending)
+}

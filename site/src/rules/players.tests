@@ -1,0 +1,58 @@
+// Stand-ins for people, which other tests use to play whole nights.
+import math { tau }
+import ./game { Game }
+import ./happening { Happening }
+import ./night { Night }
+import ./vector { Vector, toward, xy }
+
+// Like a person, a stand-in only changes its mind about eight times a second.
+const reaction_ticks = 15
+
+pub fn hold(edit game: Game, wish: Vector?, ticks: Int) {
+  var happenings = List<Happening>()
+  for _ in 0..ticks { game.advance(wish, edit happenings) }
+}
+
+// Plays until the beetles are found, or the night ends.
+pub fn go_out(edit game: Game, steer: fn(Game) -> Vector?) {
+  while game.stage is :opening | :seeping { hold(edit game, steer(game), reaction_ticks) }
+}
+
+pub fn come_home(edit game: Game, steer: fn(Game) -> Vector?) {
+  while game.stage is not :over(_) { hold(edit game, steer(game), reaction_ticks) }
+}
+
+pub fn played(night: Night, out: fn(Game) -> Vector?, back: fn(Game) -> Vector?) -> Game {
+  var game = Game(night)
+  go_out(edit game, out)
+  come_home(edit game, back)
+  game
+}
+
+// The nearest of the eight directions that the arrow keys can give.
+fn by_keys(way: Vector) -> Vector { toward((way.angle() / tau * 8.0).round() * tau / 8.0) }
+
+pub fn straight(_game: Game) -> Vector? { xy(1, 0) }
+pub fn hands_off(_game: Game) -> Vector? { none }
+
+// Goes for the next nose that's still ahead.
+pub fn greedy(game: Game) -> Vector? {
+  here = game.place()
+  next = game.house.crowd.standing.first_where(it => it.nose().x > here.x + 20.0)
+  if next is some(visitor) { by_keys(visitor.nose() - here) } else { xy(1, 0) }
+}
+
+// Dashes along the road without ever letting go.
+pub fn reckless(game: Game) -> Vector? {
+  player = (try game.race).player
+  by_keys(game.trail.point_at(player.distance() - 70.0) - game.place())
+}
+
+// Dashes, but lets go near the edge.
+pub fn careful(game: Game) -> Vector? {
+  if (try game.race).player.lane.abs() > game.trail.lump.width() * 0.45 {
+    none
+  } else {
+    reckless(game)
+  }
+}
