@@ -3,7 +3,9 @@ import browser
 import ../rules/game { Game }
 import ./camera { Framing }
 import ./clay { Pen }
+import ./flower
 import ./hall { draw_hall }
+import ./plants
 import ./shot { Shot, posed }
 
 pub fn draw_scene(pen: Pen, framing: Framing, game: Game, time: F64) {
@@ -13,4 +15,13 @@ pub fn draw_scene(pen: Pen, framing: Framing, game: Game, time: F64) {
   shot = Shot { pen, center: framing.center, reach: framing.reach, time: posed(time) }
 
   draw_hall(shot, game.house.garden)
+  plants.draw_far_border(shot)
+  plants.draw_compost(shot, game.house.garden)
+  flower.draw_spathe(shot, flower.bloom_of(game))
+  flower.draw_spadix(shot, flower.bloom_of(game))
+  for bed in game.house.garden.beds {
+    if shot.shows(bed.center, 220.0) { plants.draw_bed(shot, bed) }
+  }
+
+  plants.draw_near_border(shot)
 }
