@@ -1,5 +1,6 @@
+import ./controls
 import ./screen { Screen }
 
 view Page() {
-  <main><Screen/></main>
+  <main on.keydown={controls.press_key(event)} on.keyup={controls.lift_key(event)}><Screen/></main>
 }

@@ -15,3 +15,11 @@ test "the flower begins as a green bud" {
   color = tab.color_at(css("canvas"), 530.0, 420.0)
   expect color.g > color.r + 15 and color.g > color.b + 15
 }
+
+test "the flower opens, and the stink comes out" {
+  tab = open_tab("/")
+  tab.set_frame_rate(4)
+  wait(5s)
+  color = tab.color_at(css("canvas"), 350.0, 480.0)
+  expect color.g > 180 and color.b < 120
+}

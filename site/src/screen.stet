@@ -1,26 +1,40 @@
 // The canvas, and the loop that plays and paints each frame.
 import browser
-import ./art/camera { camera_for }
 import ./art/scene { draw_scene }
-import ./rules/game { Game }
+import ./controls
+import ./play
 import ./rules/vector { Vector, xy }
 
 // Plasticine has soft edges, so more pixels than this would cost time and show little.
 const most_pixels = 3_000_000.0
 
+// After a longer stall than this, the game slows down, so that it doesn't run on unseen.
+const longest_frame_ms = 250.0
+
 pub view Screen() {
-  <canvas role="img" aria-label="The glasshouse" on.mount={await run_frames(element)}></canvas>
+  <canvas
+    role="img"
+    aria-label="The glasshouse"
+    on.mount={await run_frames(element)}
+    on.pointerdown={controls.press_pointer(event)}
+    on.pointermove={controls.move_pointer(event)}
+    on.pointerup={controls.lift_pointer(event)}
+    on.pointercancel={controls.lift_pointer(event)}
+    on.contextmenu.prevent={}
+  ></canvas>
 }
 
 fn run_frames(canvas: HTMLCanvasElement) {
   pen = canvas.get_context("2d", alpha: false) else return
-  game = Game(:first)
+  var last_frame = await Window.next_frame()
   loop {
     now = await Window.next_frame()
     (width, height) = Window.size()
     size = xy(F64(max(width, 1)), F64(max(height, 1)))
     fit(canvas, size)
-    draw_scene(pen, camera_for(game).frame(size), game, now / 1000.0)
+    play.run_frame((now - last_frame).clamp(0.0, longest_frame_ms) / 1000.0, size)
+    draw_scene(pen, play.camera.frame(size), play.game, now / 1000.0)
+    last_frame = now
   }
 }
 

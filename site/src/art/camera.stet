@@ -37,11 +37,11 @@ pub fn Camera.frame(self, window: Vector) -> Framing {
   Framing { center: xy(@focus.x, y), reach, scale }
 }
 
-pub fn Framing.place_under(self, pixel: Vector) -> Vector { @center - @reach + pixel / @scale }
+pub fn Framing.pixel_of(self, place: Vector) -> Vector { (place - @center + @reach) * @scale }
 
 test "no window sees past the top or the bottom of the set" {
   window = each(xy(1280, 800), xy(390, 844), xy(844, 390), xy(3440, 1440))
   framing = Camera { focus: xy(0, each(-900.0, 900.0)), zoom: 1.0 }.frame(window)
-  expect framing.place_under(xy(0, 0)).y > set_top - 0.01
-  expect framing.place_under(window).y < set_bottom + 0.01
+  expect framing.pixel_of(xy(0, set_top)).y < 0.01
+  expect framing.pixel_of(xy(0, set_bottom)).y > window.y - 0.01
 }

@@ -47,19 +47,21 @@ pub fn draw_spadix(shot: Shot, bloom: Bloom) {
 fn draw_pleat(shot: Shot, bloom: Bloom, index: Int) {
   way = toward(F64(index) / F64(pleats) * tau)
   spread =
-    45.0 + 135.0 * bloom.openness - 60.0 * bloom.wilt + 4.0 * (shot.time * 2.0 + F64(index)).sin()
+    22.0 + 168.0 * bloom.openness - 60.0 * bloom.wilt + 4.0 * (shot.time * 2.0 + F64(index)).sin()
   tip = xy(
     way.x * spread,
-    way.y * spread * 0.58 - 18.0 - 200.0 * (1.0 - bloom.openness) + 110.0 * bloom.wilt,
+    way.y * spread * 0.66 - 18.0 - 200.0 * (1.0 - bloom.openness) + 110.0 * bloom.wilt,
   )
   shows_outside = bloom.openness < 0.6 and index <= pleats / 2
   color = if shows_outside { "#7fb069" } else if index % 2 == 0 { "#a11d55" } else { "#bd2a5e" }
   mold = Mold { left: -20, top: -60, right: 180, bottom: 60 }
+  root = xy(way.x * 44.0, way.y * 44.0)
+  scale = xy(root.distance_to(tip) / 160.0, 0.9)
   shot.at(
-    Vector {},
+    root,
     () => shot.model("pleat {color}", mold, (edit clay) => sculpt_pleat(edit clay, color)),
-    turn: tip.angle(),
-    scale: xy(tip.length() / 160.0, 0.9),
+    turn: (tip - root).angle(),
+    scale: scale,
   )
 }
 

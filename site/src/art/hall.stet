@@ -81,11 +81,7 @@ fn sculpt_floor(edit clay: Clay) {
         color,
         depth: 2.2,
       )
-      clay.thumbprint(
-        x + 48.0 + clay.jitter(24.0),
-        y + 33.0 + clay.jitter(10.0),
-        17.0 + clay.jitter(6.0),
-      )
+      if clay.luck.chance(0.3) { clay.thumbprint(x + 48.0 + clay.jitter(20.0), y + 33.0, 24) }
     }
   }
 }

@@ -6,6 +6,7 @@ import ./clay { Pen }
 import ./flower
 import ./hall { draw_hall }
 import ./plants
+import ./sausage
 import ./shot { Shot, posed }
 
 pub fn draw_scene(pen: Pen, framing: Framing, game: Game, time: F64) {
@@ -18,7 +19,9 @@ pub fn draw_scene(pen: Pen, framing: Framing, game: Game, time: F64) {
   plants.draw_far_border(shot)
   plants.draw_compost(shot, game.house.garden)
   flower.draw_spathe(shot, flower.bloom_of(game))
+  sausage.draw_sausage(shot, game)
   flower.draw_spadix(shot, flower.bloom_of(game))
+  sausage.draw_snout(shot, game)
   for bed in game.house.garden.beds {
     if shot.shows(bed.center, 220.0) { plants.draw_bed(shot, bed) }
   }

@@ -58,7 +58,8 @@ fn Outing.graze(
   happenings.push(:fainted(visitor, @chain))
 }
 
-// How much farther the lump would stretch than a straight line to the beetles, in centimeters.
-pub fn slack(trail: Trail, house: Glasshouse) -> F64 {
-  F64(trail.lump.steps_left()) * step_length - (house.garden.length - trail.tip().x)
+// How wide the road home would be if the stink went straight to the beetles from here.
+pub fn width_in_prospect(trail: Trail, house: Glasshouse) -> F64 {
+  steps_to_come = max(house.garden.length - trail.tip().x, 0.0) / step_length
+  trail.lump.width() / (1.0 + steps_to_come / F64(trail.lump.steps))
 }

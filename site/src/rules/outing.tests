@@ -44,6 +44,7 @@ test "each nose gives a burst of speed, loses a hat, and takes 2 cm off the road
   _ = plain.drift(3)
   _ = greedy.drift(3)
   expect greedy.trail.length() > plain.trail.length() + 150.0
+  expect width_in_prospect(greedy.trail, greedy.house).is_near(92.0, 0.001)
   expect greedy.drift(30) == :found_beetles
   expect greedy.trail.lump.width() == 92.0 and greedy.outing.longest_chain == 2
   expect greedy.house.props.map(prop => prop.kind) == [:hat(:vicar), :hat(:aunt)]
@@ -61,7 +62,7 @@ test "a pram stays put until its nanny faints" {
 
 test "a lump that's too small for the hall goes unnoticed, and snaps" {
   var run = hall_with([:vicar], crumbs: 1_200_000)
-  expect slack(run.trail, run.house) == -3600.0
+  expect width_in_prospect(run.trail, run.house) == 2.4
   expect run.drift(30) == :snapped
   expect run.trail.length() == 400.0 and run.house.crowd.fallen.is_empty()
 }
