@@ -1,13 +1,21 @@
 // Puts the whole picture together, from the back to the front.
 import browser
 import ../rules/game { Game }
+import ../rules/garden { Bed }
+import ../rules/ticks { seconds_of }
+import ../rules/vector { Vector }
+import ../rules/visitor { Visitor }
 import ./camera { Framing }
 import ./clay { Pen }
 import ./flower
 import ./hall { draw_hall }
+import ./people
 import ./plants
 import ./sausage
 import ./shot { Shot, posed }
+
+// Something that stands on the floor, and so hides whatever is behind it.
+type Upright = bed(Bed) | standing(Visitor)
 
 pub fn draw_scene(pen: Pen, framing: Framing, game: Game, time: F64) {
   pixels = F64(pen.canvas.width) / (2.0 * framing.reach.x)
@@ -21,10 +29,42 @@ pub fn draw_scene(pen: Pen, framing: Framing, game: Game, time: F64) {
   flower.draw_spathe(shot, flower.bloom_of(game))
   sausage.draw_sausage(shot, game)
   flower.draw_spadix(shot, flower.bloom_of(game))
+  draw_fallen(shot, game)
+  draw_uprights(shot, game)
   sausage.draw_snout(shot, game)
-  for bed in game.house.garden.beds {
-    if shot.shows(bed.center, 220.0) { plants.draw_bed(shot, bed) }
-  }
-
+  draw_reeling(shot, game)
   plants.draw_near_border(shot)
+}
+
+fn draw_fallen(shot: Shot, game: Game) {
+  for body in game.house.crowd.fallen {
+    seconds = seconds_of(game.house.tick - body.tick)
+    if people.is_reeling(seconds) or not shot.shows(body.belly, 160.0) { continue }
+    people.draw_fallen(shot, body, seconds, 0.0)
+  }
+}
+
+// A face that's folding is the joke, so nothing is allowed in front of it.
+fn draw_reeling(shot: Shot, game: Game) {
+  for body in game.house.crowd.fallen {
+    seconds = seconds_of(game.house.tick - body.tick)
+    if people.is_reeling(seconds) { people.draw_reeling(shot, body.visitor, seconds) }
+  }
+}
+
+fn draw_uprights(shot: Shot, game: Game) {
+  house = game.house
+  var uprights = List<(Vector, Upright)>()
+  for bed in house.garden.beds { uprights.push((bed.center, :bed(bed))) }
+  for visitor in house.crowd.standing { uprights.push((visitor.place, :standing(visitor))) }
+  uprights.retain(((place, _)) => shot.shows(place, 240.0))
+  uprights.sort_by(((place, _)) => place.y)
+
+  stink = if game.stage == :seeping { some(game.place()) } else { none }
+  for (_, upright) in uprights {
+    match upright {
+      :bed(bed) => plants.draw_bed(shot, bed)
+      :standing(visitor) => people.draw_standing(shot, visitor, stink)
+    }
+  }
 }
