@@ -99,33 +99,48 @@ fn Clay.stroke(self, path: Path2D, width: F64, color: Str) {
   pen.stroke(path)
 }
 
+// The shading is built up from thin glazes, since a canvas's blur is far too slow.
 fn Clay.press(edit self, outline: Path2D, color: Str, depth: F64) {
   @pen.save()
   @nudge()
-  @pen.shadow_color = "rgb(25 8 30 / 0.45)"
-  @pen.shadow_blur = min(depth, 4.0) * @pixels
-  @pen.shadow_offset_y = min(depth, 4.0) * 0.45 * @pixels
+  @cast_shadow(outline, min(depth, 4.0))
   @pen.fill_style = color
   @pen.fill(outline)
   @pen.clip(outline)
-  @light_rim(outline, "rgb(45 10 55 / 0.5)", depth, -0.5)
-  @light_rim(outline, "rgb(255 244 214 / 0.42)", depth * 0.8, 0.55)
+  glazes = (depth * @pixels * 0.7).to_int_clamped(3, 16)
+  @darken_rim(outline, depth, glazes)
+  @brighten_rim(outline, depth, glazes)
   @pen.restore()
 }
 
-// Shades the inside of an edge, by the shadow of a frame around the outline. The frame itself is
-// drawn far off to the left, so that only its shadow lands on the clay.
-fn Clay.light_rim(edit self, outline: Path2D, color: Str, depth: F64, shift: F64) {
-  away = 4000.0
-  frame = Path2D("M-900 -900H900V900H-900Z")
-  frame.add_path(outline)
-  matrix = @pen.get_transform()
+fn Clay.cast_shadow(self, outline: Path2D, spread: F64) {
+  @pen.translate(0, spread * 0.4)
+  for glaze in 1..=3 {
+    @stroke(outline, spread * F64(glaze) * 0.5, "rgb(25 8 30 / 0.09)")
+  }
+
+  @pen.translate(0, -spread * 0.4)
+}
+
+fn Clay.darken_rim(self, outline: Path2D, depth: F64, glazes: Int) {
+  step = depth / F64(glazes)
   @pen.save()
-  @pen.set_transform(matrix.a, matrix.b, matrix.c, matrix.d, matrix.e - away, matrix.f)
-  @pen.shadow_color = color
-  @pen.shadow_blur = depth * @pixels
-  @pen.shadow_offset_x = away + shift * 0.7 * depth * @pixels
-  @pen.shadow_offset_y = shift * depth * @pixels
-  @pen.fill(frame, :evenodd)
+  for glaze in 1..=glazes {
+    @pen.translate(-step * 0.4, -step * 0.55)
+    @stroke(outline, step * F64(glaze) * 1.5, "rgb(55 10 55 / {0.5 / F64(glazes)})")
+  }
+
   @pen.restore()
+}
+
+// Whatever is outside the outline slides in from the upper left, and leaves a crescent of light.
+fn Clay.brighten_rim(edit self, outline: Path2D, depth: F64, glazes: Int) {
+  step = depth / F64(glazes)
+  outside = Path2D("M-2000 -2000H2000V2000H-2000Z")
+  outside.add_path(outline)
+  @pen.fill_style = "rgb(255 244 214 / {0.4 / F64(glazes)})"
+  for _ in 0..glazes {
+    @pen.translate(step * 0.7, step)
+    @pen.fill(outside, :evenodd)
+  }
 }
