@@ -12,7 +12,7 @@ test "a red carpet runs across the floor" {
 test "the flower begins as a green bud" {
   tab = open_tab("/")
   wait(100ms)
-  color = tab.color_at(css("canvas"), 530.0, 420.0)
+  color = tab.color_at(css("canvas"), 520.0, 590.0)
   expect color.g > color.r + 15 and color.g > color.b + 15
 }
 

@@ -38,7 +38,7 @@ pub fn draw_sausage(shot: Shot, game: Game) {
     else => 0.0
   }
 
-  draw_shadow(shot, trail, radius, xy(3, 7).mixed(xy(14, 64), height))
+  draw_shadow(shot, trail, radius, xy(3, 7).mixed(xy(8, 26), height))
   for first in 0..trail.lump.steps by steps_in_a_length {
     if shot.shows(trail.points[first], 260.0) { draw_length(shot, trail, first, radius) }
   }

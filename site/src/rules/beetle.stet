@@ -24,7 +24,7 @@ pub const trot_speed = F64(trot * ticks_per_second / hairs_per_cm)
 const turning_radius = 72.0
 
 // How far a beetle can lean over the edge of the road.
-const toehold = 11.0
+const toehold = 15.0
 
 // `pace` scales a beetle's top speed.
 pub table Breed | title: Str   | pace: F64 {
@@ -101,7 +101,7 @@ fn Beetle.dash(edit self, trail: Trail, aim: Vector, wind: Vector) -> F64 {
 
   homeward = trail.homeward_at(@distance())
   motion = (toward(@heading) * @speed + wind * 70.0) * tick_seconds
-  verge = trail.lump.width() / 2.0 + 3.0 * toehold
+  verge = trail.lump.width() / 2.0 + 2.0 * toehold
   @lane = (@lane + motion.dot(homeward.sideways())).clamp(-verge, verge)
 
   // The inside of a bend is the shorter way.

@@ -45,7 +45,7 @@ test "a beetle that's steered the wrong way still gets home" {
 
 test "a beetle that falls off is put back in the middle" {
   trail = road(40)
-  var beetle = Beetle { ..Beetle(:you, trail), lane: 35.0 }
+  var beetle = Beetle { ..Beetle(:you, trail), lane: 21.0 + toehold }
   beetle.run(trail, xy(-1, 0), still)
   expect beetle.tumble == tumble_ticks
   for _ in 0..tumble_ticks { beetle.run(trail, xy(-1, 0), still) }

@@ -29,8 +29,8 @@ pub fn Crowd.faint(edit self, index: Int, place: Vector, heading: Vector, tick: 
   claim every i, body in old @fallen { identical(@fallen[i], body) }
 
   visitor = @standing.remove(index)
-  across = if heading.x < 0.0 { heading.sideways() } else { -heading.sideways() }
-  headward = (across + heading * (F64(visitor.ticket * 3 % 5) * 0.17 - 0.2)).unit()
+  across = if heading.x < 0.0 { -heading.sideways() } else { heading.sideways() }
+  headward = (across + heading * (F64(visitor.ticket * 3 % 5) * 0.2 + 0.2)).unit()
   @fallen.push(Fallen { visitor, belly: place, headward, tick })
   visitor
 }

@@ -50,7 +50,7 @@ test "the bloom collapses on a stink that dawdles" {
 test "a stink that feeds every nose and then wanders snaps" {
   game = played(
     :first,
-    it => if it.house.crowd.fallen.size < 14 { greedy(it) } else { in_circles(it) },
+    it => if not it.house.crowd.standing.is_empty() { greedy(it) } else { in_circles(it) },
     hands_off,
   )
   expect game.stage == :over(:snapped)

@@ -6,12 +6,12 @@ import ./trail { step_cm }
 // bloom lasts, and `quota` is how many visitors have to faint for a rosette.
 pub table Night | title: Str | hall: Int | visitors: Int | quota: Int | prams: Int | fans: Int
     | has_gardener: Bool | seconds: Int {
-  first  | "Members’ Preview"    | 4000 | 15 | 9  | 1 | 0 | false | 55
-  second | "Word Gets Round"     | 4800 | 20 | 14 | 1 | 0 | false | 60
-  third  | "Some Fresh Air"      | 5600 | 25 | 18 | 2 | 3 | false | 70
-  fourth | "Mr Mulch Has a Cold" | 6400 | 30 | 23 | 2 | 2 | true  | 80
-  fifth  | "The Coach Party"     | 7200 | 38 | 30 | 3 | 4 | true  | 90
-  sixth  | "The Mayor’s Gala"    | 8000 | 46 | 38 | 4 | 6 | true  | 100
+  first  | "Members’ Preview"    | 4000 | 18 | 10 | 1 | 0 | false | 55
+  second | "Word Gets Round"     | 4800 | 24 | 15 | 1 | 0 | false | 60
+  third  | "Some Fresh Air"      | 5600 | 30 | 20 | 2 | 3 | false | 70
+  fourth | "Mr Mulch Has a Cold" | 6400 | 36 | 26 | 2 | 2 | true  | 80
+  fifth  | "The Coach Party"     | 7200 | 45 | 34 | 3 | 4 | true  | 90
+  sixth  | "The Mayor’s Gala"    | 8000 | 54 | 42 | 4 | 6 | true  | 100
 }
 
 pub fn Night.number(self) -> Int { Int(self) + 1 }

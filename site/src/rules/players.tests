@@ -42,17 +42,9 @@ pub fn greedy(game: Game) -> Vector? {
   if next is some(visitor) { by_keys(visitor.nose() - here) } else { xy(1, 0) }
 }
 
-// Dashes along the road without ever letting go.
-pub fn reckless(game: Game) -> Vector? {
-  player = (try game.race).player
-  by_keys(game.trail.point_at(player.distance() - 70.0) - game.place())
-}
-
-// Dashes, but lets go near the edge.
+// Leads the beetle along the road with a mouse, and lets go near the edge.
 pub fn careful(game: Game) -> Vector? {
-  if (try game.race).player.lane.abs() > game.trail.lump.width() * 0.45 {
-    none
-  } else {
-    reckless(game)
-  }
+  player = (try game.race).player
+  if player.lane.abs() > game.trail.lump.width() * 0.45 { return none }
+  game.trail.point_at(player.distance() - 70.0) - game.place()
 }

@@ -12,7 +12,7 @@ pub fn line_up(night: Night, garden: Garden) -> List<Visitor> {
   var luck = random.new(night.number()), queue = List<Visitor>()
   spacing = (garden.length - 1100.0) / F64(night.visitors - 1)
   for ticket in 0..night.visitors {
-    huddle = F64(1 - ticket % 3) * (spacing - 130.0)
+    huddle = F64(1 - ticket % 3) * (spacing - 115.0)
     spot = garden.carpet.at(620.0 + F64(ticket) * spacing + huddle)
     place = spot + xy(0.0, luck.float() * 150.0 - 75.0)
     queue.push(Visitor { ticket, who: holder_of(ticket, night), place })

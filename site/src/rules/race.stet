@@ -17,7 +17,7 @@ pub data Race { player: Beetle, rivals: List<Beetle> }
 // The player starts at the very end of the trail, and the slowest rival starts in front. The rivals
 // get hungrier each night.
 pub fn Race.new(trail: Trail, night: Night) -> Race {
-  hunger = 0.85 + 0.022 * F64(Int(night))
+  hunger = 0.83 + 0.022 * F64(Int(night))
   rivals = Breed.all.filter(breed => breed != :you).map(breed => {
     rival = Beetle(breed, trail, lead: 6 * Int(breed), lane: favorite_lane(breed, trail))
     Beetle { ..rival, pace: breed.pace * hunger }
@@ -61,9 +61,11 @@ fn favorite_lane(breed: Breed, trail: Trail) -> F64 {
   trail.lump.width() * (if Int(breed) % 2 == 0 { 0.22 } else { -0.22 })
 }
 
-// A rival weaves a little, and eases off whenever it nears the edge.
+// A rival weaves a little. It eases off near the edge, except in the stretches where it's
+// daydreaming.
 fn rival_wish(rival: Beetle, trail: Trail) -> Vector? {
-  if rival.lane.abs() > trail.lump.width() * 0.42 { return none }
+  is_daydreaming = rival.breed != :sexton and (rival.to_go / 40_000 + Int(rival.breed)) % 6 == 0
+  if rival.lane.abs() > trail.lump.width() * 0.42 and not is_daydreaming { return none }
   ahead = rival.distance() - 55.0
   lane = favorite_lane(rival.breed, trail) * (ahead / 260.0 + F64(Int(rival.breed))).cos()
   trail.point_at(ahead) + trail.homeward_at(ahead).sideways() * lane - rival.place(trail)
