@@ -1,7 +1,7 @@
 // The glasshouse itself: the night outside, the glass, the floor and the carpet.
 import browser
 import ../rules/garden { Garden }
-import ../rules/vector { xy }
+import ../rules/vector { Vector, xy }
 import ./clay { Clay }
 import ./shot { Mold, Shot }
 
@@ -25,6 +25,7 @@ pub fn draw_hall(shot: Shot, garden: Garden) {
   }
 
   draw_carpet(shot, garden)
+  draw_ropes(shot, garden)
   for lamp in shot.strips(800.0, margin: 400.0) {
     shot.glow(xy(F64(lamp) * 800.0, 0), xy(470, 380), "255 196 130", 0.17)
   }
@@ -126,4 +127,41 @@ fn draw_carpet(shot: Shot, garden: Garden) {
     pen.stroke_style = color
     pen.stroke(path)
   }
+}
+
+// A velvet rope sags from post to post along the back of the carpet.
+fn draw_ropes(shot: Shot, garden: Garden) {
+  gap = 170.0
+  for post in shot.strips(gap, margin: gap) {
+    x = F64(post) * gap
+    if not (330.0 < x < garden.length - 380.0) { continue }
+    foot = garden.carpet.at(x) - xy(0, 100)
+    if x + gap < garden.length - 380.0 {
+      draw_rope(shot, foot, garden.carpet.at(x + gap) - xy(0, 100))
+    }
+
+    shot.at(
+      foot,
+      () => shot.model("post", Mold { left: -20, top: -68, right: 20, bottom: 14 }, sculpt_post),
+    )
+  }
+}
+
+fn draw_rope(shot: Shot, from: Vector, to: Vector) {
+  pen = shot.pen
+  middle = from.mixed(to, 0.5)
+  pen.begin_path()
+  pen.move_to(from.x, from.y - 46.0)
+  pen.quadratic_curve_to(middle.x, middle.y + 6.0, to.x, to.y - 46.0)
+  for (width, color) in [(8, "#6b1f3a"), (4, "#c2455f")] {
+    pen.line_width = width
+    pen.stroke_style = color
+    pen.stroke()
+  }
+}
+
+fn sculpt_post(edit clay: Clay) {
+  clay.egg(0, 0, 14, 7, "#c99640")
+  clay.coil("M0 -2V-48", 7, "#d9a84c")
+  clay.ball(0, -53, 8, "#e8bc5c")
 }

@@ -1,7 +1,9 @@
 // Puts the whole picture together, from the back to the front.
 import browser
+import ../rules/clutter { Prop }
 import ../rules/game { Game }
 import ../rules/garden { Bed }
+import ../rules/gardener { Gardener }
 import ../rules/ticks { seconds_of }
 import ../rules/vector { Vector }
 import ../rules/visitor { Visitor }
@@ -11,11 +13,12 @@ import ./flower
 import ./hall { draw_hall }
 import ./people
 import ./plants
+import ./props
 import ./sausage
 import ./shot { Shot, posed }
 
 // Something that stands on the floor, and so hides whatever is behind it.
-type Upright = bed(Bed) | standing(Visitor)
+type Upright = bed(Bed) | standing(Visitor) | prop(Prop) | gardener(Gardener)
 
 pub fn draw_scene(pen: Pen, framing: Framing, game: Game, time: F64) {
   pixels = F64(pen.canvas.width) / (2.0 * framing.reach.x)
@@ -33,6 +36,11 @@ pub fn draw_scene(pen: Pen, framing: Framing, game: Game, time: F64) {
   draw_uprights(shot, game)
   sausage.draw_snout(shot, game)
   draw_reeling(shot, game)
+  for fan in game.house.garden.fans.filter(it => shot.shows(it.center, 300.0)) {
+    props.draw_draught(shot, fan)
+    props.draw_fan(shot, fan)
+  }
+
   plants.draw_near_border(shot)
 }
 
@@ -57,6 +65,8 @@ fn draw_uprights(shot: Shot, game: Game) {
   var uprights = List<(Vector, Upright)>()
   for bed in house.garden.beds { uprights.push((bed.center, :bed(bed))) }
   for visitor in house.crowd.standing { uprights.push((visitor.place, :standing(visitor))) }
+  for prop in house.props { uprights.push((prop.place, :prop(prop))) }
+  if house.gardener is some(man) { uprights.push((man.place(house.tick), :gardener(man))) }
   uprights.retain(((place, _)) => shot.shows(place, 240.0))
   uprights.sort_by(((place, _)) => place.y)
 
@@ -64,6 +74,8 @@ fn draw_uprights(shot: Shot, game: Game) {
   for (_, upright) in uprights {
     match upright {
       :bed(bed) => plants.draw_bed(shot, bed)
+      :prop(prop) => props.draw_prop(shot, prop)
+      :gardener(man) => props.draw_gardener(shot, man, house.tick)
       :standing(visitor) => people.draw_standing(shot, visitor, stink)
     }
   }
