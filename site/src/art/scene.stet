@@ -7,6 +7,7 @@ import ../rules/gardener { Gardener }
 import ../rules/ticks { seconds_of }
 import ../rules/vector { Vector }
 import ../rules/visitor { Visitor }
+import ./beetles
 import ./camera { Framing }
 import ./clay { Pen }
 import ./flower
@@ -31,11 +32,13 @@ pub fn draw_scene(pen: Pen, framing: Framing, game: Game, time: F64) {
   plants.draw_compost(shot, game.house.garden)
   flower.draw_spathe(shot, flower.bloom_of(game))
   sausage.draw_sausage(shot, game)
+  if game.race is some(race) { beetles.draw_scent(shot, race.player, game.trail) }
   flower.draw_spadix(shot, flower.bloom_of(game))
   draw_fallen(shot, game)
   draw_uprights(shot, game)
   sausage.draw_snout(shot, game)
   draw_reeling(shot, game)
+  beetles.draw_beetles(shot, game)
   for fan in game.house.garden.fans.filter(it => shot.shows(it.center, 300.0)) {
     props.draw_draught(shot, fan)
     props.draw_fan(shot, fan)

@@ -55,6 +55,10 @@ pub fn Race.move_rivals(
     scuttle(edit rival, trail, edit house, rival_wish(rival, trail), edit happenings)
     jostle(edit @player, edit rival)
   }
+
+  for later in 1..@rivals.size {
+    for earlier in 0..later { jostle(edit @rivals[..later][earlier], edit @rivals[later]) }
+  }
 }
 
 fn favorite_lane(breed: Breed, trail: Trail) -> F64 {
