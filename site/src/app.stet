@@ -1,6 +1,11 @@
 import ./controls
+import ./play
 import ./screen { Screen }
+import ./views/hud { Hud }
 
 view Page() {
-  <main on.keydown={controls.press_key(event)} on.keyup={controls.lift_key(event)}><Screen/></main>
+  <main class="light" on.keydown={controls.press_key(event)} on.keyup={controls.lift_key(event)}>
+    <Screen/>
+    <Hud game={play.game}/>
+  </main>
 }

@@ -1,0 +1,42 @@
+import test_tabs { css, wait }
+import ./playing { player_place, start_first_night }
+
+with test_tabs
+
+test "the arrow keys and WASD both steer the stink" {
+  (key, way) = each(("up", -1.0), ("s", 1.0))
+  tab = start_first_night()
+  wait(3s)
+  tab.key_down(key)
+  wait(1s)
+  expect player_place(tab).y * way > 100.0
+}
+
+test "the stink follows the mouse, with no need to press" {
+  tab = start_first_night()
+  wait(3s)
+  tab.point_at(css("canvas"), 700.0, 100.0)
+  wait(1s)
+  expect player_place(tab).y < -100.0
+}
+
+test "a finger steers the way that it's dragged, wherever it is, and a second is ignored" {
+  tab = start_first_night()
+  wait(3s)
+  tab.finger_down(css("canvas"), 900.0, 120.0)
+  tab.finger_move(css("canvas"), 900.0, 200.0)
+  tab.finger_down(css("canvas"), 300.0, 300.0, finger: 2)
+  tab.finger_move(css("canvas"), 300.0, 150.0, finger: 2)
+  tab.finger_up(finger: 2)
+  wait(1s)
+  expect player_place(tab).y > 100.0
+}
+
+test "a touch that's interrupted stops steering" {
+  tab = start_first_night()
+  tab.finger_down(css("canvas"), 900.0, 120.0)
+  tab.finger_move(css("canvas"), 900.0, 200.0)
+  tab.cancel_touch()
+  wait(4s)
+  expect player_place(tab).x > 200.0 and player_place(tab).y == 0.0
+}

@@ -1,0 +1,21 @@
+// What the page tests share.
+import test_tabs { BrowserTab, css, open_tab }
+import ./rules/vector { Vector, xy }
+
+// Four frames a second is the fewest at which the game runs at full speed.
+pub fn start_first_night() -> BrowserTab {
+  tab = open_tab("/")
+  tab.set_frame_rate(4)
+  tab
+}
+
+pub fn number_in(tab: BrowserTab, selector: Str, attribute: Str) -> F64 {
+  tab.attribute(css(selector), attribute)?.to_float() else panic("that attribute isn't a number")
+}
+
+// Where the map shows the player.
+pub fn player_place(tab: BrowserTab) -> Vector {
+  xy(number_in(tab, ".hud .player", "cx"), number_in(tab, ".hud .player", "cy"))
+}
+
+pub fn gauges(tab: BrowserTab) -> List<Text> { tab.texts(css(".gauges dd")) }

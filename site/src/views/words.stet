@@ -1,0 +1,47 @@
+// What the page says about the state of play.
+import ../rules/game { Game, hatching_ticks }
+import ../rules/lump { crumbs_per_cm, thinnest }
+import ../rules/outing { width_in_prospect }
+import ../rules/ticks { ticks_per_second }
+
+pub table ordinal(position: Int) -> Text {
+  1    => "1st"
+  2    => "2nd"
+  3    => "3rd"
+  else => "{position}th"
+}
+
+pub fn road_width(game: Game) -> Int {
+  width_in_prospect(game.trail, game.house).round().to_int_clamped()
+}
+
+const snapping_width = thinnest / crumbs_per_cm
+
+pub fn is_about_to_snap(game: Game) -> Bool {
+  game.stage == :seeping and road_width(game) < snapping_width + 8
+}
+
+// The large words in the middle of the screen.
+pub fn headline(game: Game) -> Text {
+  seconds = game.stage_ticks / ticks_per_second
+  match game.stage {
+    :opening => "Night {game.night.number()}: {game.night.title}"
+    :hatching => "You’re a beetle! {hatching_ticks / ticks_per_second - seconds}"
+    :racing => if seconds == 0 { "Scuttle!" } else { "" }
+    :seeping | :over(_) => ""
+  }
+}
+
+pub fn hint(game: Game) -> Text {
+  is_early = game.stage_ticks < 5 * ticks_per_second
+  match game.stage {
+    :opening => "Steer with the mouse, the arrow keys or a dragged finger."
+    :seeping if is_about_to_snap(game) =>
+      "You’ll snap at {snapping_width} cm. Make for the beetles!"
+    :seeping if game.seconds_left() <= 15 => "The bloom is drooping. Make for the beetles!"
+    :seeping if is_early => "Graze noses for speed. The beetles are at the far end →"
+    :hatching | :racing if is_early =>
+      "Hold the mouse button, hold the arrows or drag to dash that way. Let go to trot safely."
+    else => ""
+  }
+}
