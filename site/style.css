@@ -21,6 +21,72 @@ main { position: fixed; inset: 0; overflow: hidden; background: var(--night); co
 canvas { position: absolute; inset: 0; width: 100%; height: 100%; touch-action: none; }
 .slab { background: var(--cream); border-radius: var(--pinched); box-shadow: var(--pressed); }
 
+main:focus-visible { outline: none; }
+
+button {
+  height: auto;
+  padding: 10px 18px 12px;
+  border: none;
+  border-radius: var(--pinched);
+  background: #f1d9a6;
+  box-shadow: var(--pressed);
+  color: var(--ink);
+  font-weight: 800;
+  cursor: pointer;
+}
+
+button.primary { background: var(--stink); }
+button:enabled:hover { rotate: -1.5deg; filter: brightness(1.07); }
+button:enabled:active { scale: 1.05 0.92; }
+button:focus-visible { outline: 3px solid #ff8a1e; outline-offset: 2px; }
+
+.tools { position: absolute; top: 12px; right: 12px; display: flex; gap: 8px; }
+.tools button { width: 44px; height: 44px; padding: 0; }
+
+.rosette svg { width: 20px; height: 20px; opacity: 0.35; vertical-align: middle; }
+.rosette.won svg { color: var(--frill); fill: #ffd166; opacity: 1; }
+
+/* The title screen. */
+
+.title {
+  position: absolute;
+  inset: 0;
+  display: flex;
+  flex-direction: column;
+  justify-content: space-between;
+  padding: 3vh 16px;
+  overflow: hidden auto;
+  background: linear-gradient(rgb(18 8 34 / 0.6) 18%, transparent 48% 72%, rgb(18 8 34 / 0.7));
+}
+
+.title :is(header, footer) { display: grid; justify-items: center; gap: 1.6vh; }
+.title h1 { margin: 0; line-height: 0; }
+.title p { max-width: 27em; margin: 0; color: var(--cream); font-size: clamp(0.85rem, 2.4vh, 1.3rem); font-weight: 700; text-align: center; text-shadow: 0 2px 5px var(--night); }
+.title .primary { padding: 0.5em 1.4em 0.6em; font-size: clamp(1.05rem, 3vh, 1.6rem); }
+.title nav { display: grid; grid-template-columns: repeat(6, 1fr); gap: 10px; width: min(100%, 1240px); }
+
+.night { display: grid; gap: 3px; padding: 8px 8px 10px; background: var(--cream); font-size: 0.8rem; line-height: 1.2; white-space: normal; }
+.night > span { display: flex; justify-content: center; align-items: center; gap: 6px; min-height: 20px; }
+.night:disabled { background: #8d84ab; opacity: 1; cursor: not-allowed; }
+
+.logo { width: min(92vw, 76vh); overflow: visible; }
+.logo .cream { --clay: #fbe9bd; --rim: #c9986a; }
+.logo .green { --clay: #9bd232; --rim: #588c20; }
+.logo path { fill: none; stroke-linecap: round; stroke-linejoin: round; }
+.logo .drop { stroke: rgb(18 8 34 / 0.6); stroke-width: 27; translate: 2px 5px; }
+.logo .edge { stroke: var(--rim); stroke-width: 25; }
+.logo .body { stroke: var(--clay); stroke-width: 18; translate: -1.5px -2px; filter: blur(1px); }
+.logo .shine { stroke: rgb(255 255 225 / 0.55); stroke-width: 5; translate: -3.5px -4.5px; filter: blur(2px); }
+.letter { transform-box: fill-box; transform-origin: center; animation: boil 0.5s step-end infinite; }
+
+/* The cards. */
+
+dialog.slab { width: min(30rem, 100vw - 24px); padding: 22px 26px 26px; border: none; color: var(--ink); }
+dialog::backdrop { background: rgb(18 8 34 / 0.25); backdrop-filter: none; }
+dialog h2 { color: var(--frill); font-size: 1.7rem; font-weight: 900; line-height: 1.15; }
+.choices { display: flex; flex-wrap: wrap; gap: 10px; }
+.choices button { flex: auto; }
+
 /* The gauges and hints. They let the pointer through, so it can steer from anywhere. */
 
 .hud {
@@ -76,12 +142,18 @@ canvas { position: absolute; inset: 0; width: 100%; height: 100%; touch-action: 
 .route .standing { fill: #a79cc4; }
 .route :is(.fallen, .rival, .player) { stroke: var(--cream); stroke-width: 14; }
 
+@keyframes boil {
+  33% { rotate: 1.3deg; }
+  66% { rotate: -1deg; translate: 0 0.8px; }
+}
+
 @keyframes plop {
   from { scale: 0.6 1.3; }
   60% { scale: 1.15 0.85; }
 }
 
 @media (max-width: 640px), (max-height: 480px) {
+  .night { font-size: 0.7rem; }
   .gauges { gap: 5px; }
   .gauges > div { padding: 5px 11px 7px; }
   .gauges dt { font-size: 0.65rem; }
@@ -89,4 +161,13 @@ canvas { position: absolute; inset: 0; width: 100%; height: 100%; touch-action: 
   .girth { display: none; }
   .hint { font-size: 0.85rem; }
   .hud .route { height: 42px; }
+}
+
+@media (max-width: 640px) {
+  .title nav { grid-template-columns: repeat(3, 1fr); }
+  .tools { flex-direction: column; }
+}
+
+@media (prefers-reduced-motion: reduce) {
+  .letter, .headline { animation: none; }
 }

@@ -1,11 +1,40 @@
+import icons { Icon }
+import widgets/shortcuts { Command }
 import ./controls
 import ./play
 import ./screen { Screen }
 import ./views/hud { Hud }
+import ./views/pause { PauseCard }
+import ./views/title { Title }
+
+type Shortcut = pause | restart
+
+const commands = [
+  Command { id: Shortcut.pause, label: "Pause", keys: "escape" },
+  Command { id: Shortcut.pause, label: "Pause", keys: "p" },
+  Command { id: Shortcut.restart, label: "Restart", keys: "r" },
+]
+
+var listener = shortcuts.Listener()
+
+fn press_key(event: KeyEvent) {
+  if not play.is_steerable { return }
+  match @listener.press(event, commands) {
+    some(:pause) => play.pause()
+    some(:restart) => play.begin(play.game.night)
+    none => controls.press_key(event)
+  }
+}
 
 view Page() {
-  <main class="light" on.keydown={controls.press_key(event)} on.keyup={controls.lift_key(event)}>
+  <main class="light" on.keydown={press_key(event)} on.keyup={controls.lift_key(event)}>
     <Screen/>
-    <Hud game={play.game}/>
+    if play.mode == :title { <Title/> } else { <Hud game={play.game}/> }
+    <div class="tools">
+      if play.is_steerable {
+        <button aria-label="Pause" on.click={play.pause()}><Icon name={icons.pause}/></button>
+      }
+    </div>
+    if play.mode == :paused { <PauseCard/> }
   </main>
 }

@@ -1,25 +1,24 @@
-import test_tabs { css, open_tab, wait }
-import ./playing { gauges, number_in, start_first_night }
+import test_tabs { css, open_blank_tab, open_tab, role, wait }
+import ./playing { gauges, number_in, player_place, start_first_night }
 
 with test_tabs
 
 test "a red carpet runs across the floor" {
-  tab = open_tab("/")
-  wait(100ms)
+  tab = start_first_night()
+  wait(300ms)
   color = tab.color_at(css("canvas"), 940.0, 715.0)
   expect color.r > color.g + 60 and color.r > color.b + 40
 }
 
 test "the flower begins as a green bud" {
-  tab = open_tab("/")
-  wait(100ms)
+  tab = start_first_night()
+  wait(300ms)
   color = tab.color_at(css("canvas"), 520.0, 590.0)
   expect color.g > color.r + 15 and color.g > color.b + 15
 }
 
 test "the flower opens, and the stink comes out" {
-  tab = open_tab("/")
-  tab.set_frame_rate(4)
+  tab = start_first_night()
   wait(5s)
   color = tab.color_at(css("canvas"), 350.0, 480.0)
   expect color.g > 180 and color.b < 120
@@ -35,4 +34,54 @@ test "the first nose shows on the gauges and on the map" {
   expect gauges(tab) == ["51 s", "94 cm", "1 goal 10"]
   expect tab.count(css(".standing")) == 17 and tab.count(css(".fallen")) == 1
   expect number_in(tab, ".fallen", "cy") == 0.0
+}
+
+test "only the first night is open to a newcomer, or if the saved album is damaged" {
+  tab = open_blank_tab()
+  tab.store(:local, "album", each<Str?>(none, "\{oops"))
+  tab.visit("/")
+  expect tab.texts(css(".night:enabled")) == ["1. Members’ Preview"]
+  tab.press("enter")
+  expect tab.is_visible("Night 1: Members’ Preview")
+}
+
+test "a pause stops the clock, and forgets a key that's let go meanwhile" {
+  tab = start_first_night()
+  tab.key_down("up")
+  tab.press("escape")
+  tab.key_up("up")
+  wait(4s)
+  expect tab.is_visible(role(:dialog, "Paused")) and gauges(tab)[0] == "55 s"
+  tab.press("escape")
+  wait(3500ms)
+  expect gauges(tab)[0] == "54 s" and player_place(tab).y == 0.0
+  tab.key_down("down")
+  wait(500ms)
+  expect player_place(tab).y > 20.0
+}
+
+test "leaving the tab pauses the night" {
+  tab = start_first_night()
+  tab.hide()
+  tab.show()
+  expect tab.is_visible(role(:dialog, "Paused"))
+  tab.click("All nights")
+  expect tab.is_visible("Start night 1")
+}
+
+test "a restart gives a fresh lump and stands everyone up" {
+  tab = start_first_night()
+  wait(6s)
+  expect tab.count(css(".fallen")) == 1
+  tab.press("r")
+  expect gauges(tab) == ["55 s", "96 cm", "0 goal 10"] and tab.count(css(".standing")) == 18
+}
+
+test "it fits a phone" {
+  tab = open_tab("/")
+  tab.resize(360, 700)
+  expect not tab.overflows_horizontally(css(".title"))
+  tab.click("Start night 1")
+  pause = tab.bounding_box("Pause")
+  expect tab.bounding_boxes(css(".gauges > div")).all(gauge => not gauge.overlaps(pause))
 }

@@ -1,19 +1,67 @@
 // The night that's being played.
-import ./art/camera { camera_for }
+import ./art/camera { Camera, camera_for }
 import ./controls
 import ./rules/game { Game }
 import ./rules/happening { Happening }
-import ./rules/ticks { tick_seconds }
-import ./rules/vector { Vector }
+import ./rules/night { Night }
+import ./rules/ticks { tick_seconds, ticks_per_second }
+import ./rules/vector { Vector, xy }
 
-pub var game = Game(:first)
-pub var camera = camera_for(Game(:first))
+pub type Mode = title | playing | paused
+
+const poster_camera = Camera { focus: xy(400, -90), zoom: 1.0 }
+
+pub var mode = Mode.title
+pub var game = poster()
+pub var camera = poster_camera
+
+pub live is_steerable = @mode == :playing and @game.stage is not :over(_)
 
 // Time that has passed on the screen but not yet in the game. It's rounded to the nearest tick, so
 // that frames of nearly the same length get the same number of ticks.
 var seconds_owed = 0.0
 
+// The title screen is a still from the first night, just after the first nose.
+fn poster() -> Game {
+  var still = Game(:first), happenings = List<Happening>()
+  while happenings.is_empty() and still.stage is not :over(_) {
+    still.advance(xy(1, -0.9 * (still.place().x / 62.0).sin()), edit happenings)
+  }
+
+  for _ in 0..ticks_per_second / 5 { still.advance(xy(0, -1), edit happenings) }
+  still
+}
+
+pub fn show_title() {
+  @mode = :title
+  @game = poster()
+  @camera = poster_camera
+}
+
+pub fn begin(night: Night) {
+  @mode = :playing
+  @game = Game(night)
+  @camera = camera_for(@game)
+  controls.let_go()
+}
+
+// A key or a button that's let go during the pause may never be reported.
+pub fn pause() {
+  controls.let_go()
+  if @is_steerable { @mode = :paused }
+}
+
+pub fn resume() { @mode = :playing }
+
+task pause_when_away {
+  loop {
+    await Window.wait_for(["blur", "visibilitychange"])
+    pause()
+  }
+}
+
 pub fn run_frame(seconds: F64, window: Vector) {
+  if @mode != :playing { return }
   player = @camera.frame(window).pixel_of(@game.place())
   wish = controls.wish(player, @game.race is not none)
   var happenings = List<Happening>()

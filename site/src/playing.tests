@@ -6,6 +6,7 @@ import ./rules/vector { Vector, xy }
 pub fn start_first_night() -> BrowserTab {
   tab = open_tab("/")
   tab.set_frame_rate(4)
+  tab.click("Start night 1")
   tab
 }
 

@@ -1,0 +1,9 @@
+// What the browser keeps between visits.
+import storage
+import ./rules/night { Night }
+import ./rules/score { Album, Honors }
+
+live album_slot = storage.slot("album", Album {})
+pub live album = @album_slot.value
+
+pub fn record(night: Night, honors: Honors) { @album_slot.change(it => it.add(night, honors)) }
