@@ -87,6 +87,22 @@ dialog h2 { color: var(--frill); font-size: 1.7rem; font-weight: 900; line-heigh
 .choices { display: flex; flex-wrap: wrap; gap: 10px; }
 .choices button { flex: auto; }
 
+.tally { display: grid; gap: 3px; }
+.tally div { display: flex; justify-content: space-between; }
+.tally :is(dt, dd) { margin: 0; color: inherit; font: inherit; }
+.tally > :last-child { padding-top: 5px; border-top: 3px dotted #c9986a; font-size: 1.4rem; font-weight: 900; }
+.tally small { font-size: 0.8rem; font-weight: 400; }
+
+.prizes { display: flex; justify-content: space-around; padding: 0; font-weight: 700; }
+.prizes li { display: grid; justify-items: center; margin: 0; }
+.prizes .rosette svg { width: 40px; height: 40px; }
+.prizes .missed { color: #7d6670; font-weight: 400; }
+
+/* Where there's room, the verdict stands aside so that the flower can be seen. */
+@media (min-width: 900px) {
+  dialog.verdict { margin-right: 6vw; }
+}
+
 /* The gauges and hints. They let the pointer through, so it can steer from anywhere. */
 
 .hud {

@@ -6,6 +6,7 @@ import ./screen { Screen }
 import ./views/hud { Hud }
 import ./views/pause { PauseCard }
 import ./views/title { Title }
+import ./views/verdict { Verdict }
 
 type Shortcut = pause | restart
 
@@ -36,5 +37,6 @@ view Page() {
       }
     </div>
     if play.mode == :paused { <PauseCard/> }
+    if play.is_verdict_due { <Verdict game={play.game}/> }
   </main>
 }

@@ -4,8 +4,10 @@ import ./controls
 import ./rules/game { Game }
 import ./rules/happening { Happening }
 import ./rules/night { Night }
+import ./rules/score { tally_of }
 import ./rules/ticks { tick_seconds, ticks_per_second }
 import ./rules/vector { Vector, xy }
+import ./saved
 
 pub type Mode = title | playing | paused
 
@@ -17,6 +19,9 @@ pub var camera = poster_camera
 
 pub live is_steerable = @mode == :playing and @game.stage is not :over(_)
 
+// The verdict waits a moment, so that the ending can be seen.
+pub live is_verdict_due = @game.stage is :over(_) and @game.stage_ticks > ticks_per_second * 3 / 2
+
 // Time that has passed on the screen but not yet in the game. It's rounded to the nearest tick, so
 // that frames of nearly the same length get the same number of ticks.
 var seconds_owed = 0.0
@@ -25,7 +30,7 @@ var seconds_owed = 0.0
 fn poster() -> Game {
   var still = Game(:first), happenings = List<Happening>()
   while happenings.is_empty() and still.stage is not :over(_) {
-    still.advance(xy(1, -0.9 * (still.place().x / 62.0).sin()), edit happenings)
+    still.advance(xy(1, 0.9 * (still.place().x / 52.0).sin()), edit happenings)
   }
 
   for _ in 0..ticks_per_second / 5 { still.advance(xy(0, -1), edit happenings) }
@@ -69,7 +74,12 @@ pub fn run_frame(seconds: F64, window: Vector) {
   while @seconds_owed > tick_seconds / 2.0 {
     @game.advance(wish, edit happenings)
     @seconds_owed -= tick_seconds
+    if @game.stage_ticks == 0 { enter_stage() }
   }
 
   @camera.follow(@game, seconds)
+}
+
+fn enter_stage() {
+  if tally_of(@game) is some(tally) { saved.record(@game.night, tally.honors(@game.night)) }
 }

@@ -14,7 +14,8 @@ pub data Framing { center: Vector, reach: Vector, scale: F64 }
 pub fn camera_for(game: Game) -> Camera {
   place = game.place()
   match game.stage {
-    :opening | :over(:home(_)) | :over(:collapsed) => Camera { focus: xy(110, -110), zoom: 1.1 }
+    :opening => Camera { focus: xy(110, -110), zoom: 1.1 }
+    :over(:home(_)) | :over(:collapsed) => Camera { focus: xy(170, -50), zoom: 1.25 }
     :seeping | :over(:snapped) => Camera {
       focus: xy(place.x + 150.0, place.y * 0.5 - 90.0),
       zoom: 1.0,

@@ -40,6 +40,8 @@ pub fn hint(game: Game) -> Text {
       "You’ll snap at {snapping_width} cm. Make for the beetles!"
     :seeping if game.seconds_left() <= 15 => "The bloom is drooping. Make for the beetles!"
     :seeping if is_early => "Graze noses for speed. The beetles are at the far end →"
+    :racing if (game.race?.player.tumble else 0) > 0 =>
+      "Over the edge! Steer along the arrows, or let go for the bends."
     :hatching | :racing if is_early =>
       "Hold the mouse button, hold the arrows or drag to dash that way. Let go to trot safely."
     else => ""

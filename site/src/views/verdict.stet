@@ -1,0 +1,98 @@
+// The card at the end of a night.
+import widgets/dialog
+import ../play
+import ../rules/game { Game }
+import ../rules/night { Night }
+import ../rules/score { Tally, tally_of }
+import ../saved
+import ./route_map { RouteMap }
+import ./title { Rosette }
+import ./words { ordinal, road_width }
+
+pub view Verdict(game: Game) {
+  live tally = tally_of(game)
+  live next_night = if @tally is none { none } else { game.night.next() }
+
+  <dialog.Dialog
+    class="slab verdict"
+    aria-label="The end of the night"
+    on.close={play.show_title()}
+  >
+    if @tally is some(tally) {
+      <Homecoming game={game} tally={tally}/>
+    } else {
+      <Mishap game={game}/>
+    }
+    <div class="choices">
+      if @next_night is some(night) {
+        <button class="primary" autofocus on.click={play.begin(night)}>"Next night"</button>
+      }
+      <button class.primary={@next_night is none} on.click={play.begin(game.night)}>
+        "Try again"
+      </button>
+      <button on.click={play.show_title()}>"All nights"</button>
+    </div>
+  </dialog.Dialog>
+}
+
+table greeting(night: Night, position: Int) -> Str {
+  :sixth | 1 => "The stink of the century!"
+  _      | 1 => "First to the feast!"
+  _      | 5 => "Home at last."
+  _      | _ => "Pollinated!"
+}
+
+view Homecoming(game: Game, tally: Tally) {
+  live honors = tally.honors(game.night)
+
+  <hgroup>
+    <h2>{greeting(game.night, tally.position)}</h2>
+    <p>
+      "You laid {(game.trail.length() / 100.0).to_fixed(0)} m of stink, {road_width(game)} cm wide."
+    </p>
+  </hgroup>
+  <RouteMap game={game}/>
+  <dl class="tally">
+    <Line points={tally.fainting_points()}>"{tally.fainted} of {game.night.visitors} fainted"</Line>
+    <Line points={tally.chain_points()}>"Longest chain: {tally.longest_chain}"</Line>
+    <Line points={tally.race_points()}>"{ordinal(tally.position)} beetle home"</Line>
+    <Line points={tally.time_points()}>"{tally.seconds_spare} s to spare"</Line>
+    <Line points={tally.score()}>
+      "Score " <small>"best {saved.album.best(game.night).score.with_commas()}"</small>
+    </Line>
+  </dl>
+  <ul class="prizes">
+    <Prize is_won={@honors.got_home}>"Get home"</Prize>
+    <Prize is_won={@honors.won}>"Come first"</Prize>
+    <Prize is_won={@honors.met_quota}>"Floor {game.night.quota}"</Prize>
+  </ul>
+}
+
+view Line(points: Int, children: view()) {
+  <div><dt>children()</dt><dd>{points.with_commas()}</dd></div>
+}
+
+view Prize(is_won: Bool, children: view()) {
+  <li class.missed={not is_won}>
+    <Rosette is_won={is_won}/>
+    children()
+    if not is_won { <span class="sr-only">" (missed)"</span> }
+  </li>
+}
+
+view Mishap(game: Game) {
+  <hgroup>
+    if game.stage == :over(:snapped) {
+      <h2>"Spread too thin!"</h2>
+      <p>"There’s only one lump a night, and it ran out. Try fewer swerves, or fewer noses."</p>
+    } else {
+      <h2>"The bloom collapsed."</h2>
+      if game.race is none {
+        <p>"The beetles never caught a whiff. They’re in the compost, at the far right."</p>
+      } else {
+        <p>"Falling off costs time. Let go before a hairpin, and your beetle trots round it."</p>
+      }
+    }
+  </hgroup>
+  <RouteMap game={game}/>
+}

@@ -1,0 +1,85 @@
+import test_tabs { BrowserTab, becomes_true, css, role, wait }
+import ../playing { gauges, player_place, start_first_night }
+
+with test_tabs
+
+// A whole night is a lot of frames, and a small window paints them sooner.
+fn small_night() -> BrowserTab {
+  tab = start_first_night()
+  tab.resize(700, 500)
+  tab
+}
+
+fn find_beetles(tab: BrowserTab) {
+  tab.key_down("right")
+  wait(20s)
+  expect becomes_true(10s, () => tab.is_visible("You’re a beetle! 1"))
+  tab.key_up("right")
+}
+
+fn await_verdict(tab: BrowserTab) {
+  expect becomes_true(60s, () => tab.is_visible(role(:dialog, "The end of the night")))
+}
+
+test "a straight night is raced on its own trail, won, added up and remembered" {
+  set_time_limit(180s)
+  tab = small_night()
+  find_beetles(tab)
+  tab.key_down("left")
+  laid = tab.attribute(css(".hud polyline"), "points")
+  await_verdict(tab)
+  expect laid is not none and tab.attribute(css("dialog polyline"), "points") == laid
+
+  // Four of the lump's 54 pinches are gone, and 96 × 50 / 54 is 88.9.
+  expect tab.is_visible("You laid 40 m of stink, 89 cm wide.")
+  expect tab.texts(css(".tally div")) == [
+    "4 of 18 fainted 400",
+    "Longest chain: 2 100",
+    "1st beetle home 1,500",
+    "26 s to spare 520",
+    "Score best 2,520 2,520",
+  ]
+
+  expect tab.texts(css(".prizes li")) == ["Get home", "Come first", "Floor 10 (missed)"]
+  tab.click("Next night")
+  expect gauges(tab) == ["60 s", "96 cm", "0 goal 15"]
+  tab.reload()
+  expect tab.texts(css(".night:enabled")) == ["1. Members’ Preview 2,520", "2. Word Gets Round"]
+  expect tab.is_visible(role(:img, "2 of 3 rosettes")) and tab.is_visible("Start night 2")
+}
+
+// How far the player gets toward the flower in a second.
+fn pace(tab: BrowserTab) -> F64 {
+  before = player_place(tab).x
+  wait(1s)
+  before - player_place(tab).x
+}
+
+test "a beetle dashes only while the button is down, and trots home by itself" {
+  set_time_limit(180s)
+  tab = small_night()
+  find_beetles(tab)
+  tab.point_at(css("canvas"), 20.0, 280.0)
+  wait(1s)
+  expect pace(tab).is_near(180.0, 3.0)
+  tab.pointer_down()
+  expect pace(tab) > 280.0
+  tab.point_at(css("canvas"), 690.0, 280.0)
+  expect becomes_true(3s, () => tab.has_text(role(:status), "Over the edge!"))
+  tab.pointer_up()
+  await_verdict(tab)
+  expect tab.is_visible("Home at last.") and gauges(tab)[2] == "5th of 5"
+}
+
+test "a night that's lost opens nothing, and can be tried again" {
+  set_time_limit(180s)
+  tab = small_night()
+  tab.key_down("left")
+  wait(45s)
+  expect tab.has_text(role(:status), "Make for the beetles!")
+  await_verdict(tab)
+  expect tab.is_visible("The bloom collapsed.")
+  expect tab.texts(css("dialog button")) == ["Try again", "All nights"]
+  tab.press("enter")
+  expect gauges(tab) == ["55 s", "96 cm", "0 goal 10"] and tab.stored(:local, "album") is none
+}
