@@ -85,3 +85,13 @@ test "it fits a phone" {
   pause = tab.bounding_box("Pause")
   expect tab.bounding_boxes(css(".gauges > div")).all(gauge => not gauge.overlaps(pause))
 }
+
+test "a victim's face is shown in close-up, for a moment" {
+  tab = start_first_night()
+  wait(5750ms)
+  locket = tab.color_at(css("canvas"), 115.0, 150.0)
+  expect locket.g > locket.r + 30
+  wait(2s)
+  floor = tab.color_at(css("canvas"), 115.0, 150.0)
+  expect floor.g < floor.r
+}

@@ -1,5 +1,6 @@
 // The night that's being played.
 import ./art/camera { Camera, camera_for }
+import ./art/effects { Recent, effect_seconds }
 import ./controls
 import ./rules/game { Game }
 import ./rules/happening { Happening }
@@ -16,6 +17,7 @@ const poster_camera = Camera { focus: xy(400, -90), zoom: 1.0 }
 pub var mode = Mode.title
 pub var game = poster()
 pub var camera = poster_camera
+pub var recents = List<Recent>()
 
 pub live is_steerable = @mode == :playing and @game.stage is not :over(_)
 
@@ -41,12 +43,14 @@ pub fn show_title() {
   @mode = :title
   @game = poster()
   @camera = poster_camera
+  @recents = []
 }
 
 pub fn begin(night: Night) {
   @mode = :playing
   @game = Game(night)
   @camera = camera_for(@game)
+  @recents = []
   controls.let_go()
 }
 
@@ -78,6 +82,9 @@ pub fn run_frame(seconds: F64, window: Vector) {
   }
 
   @camera.follow(@game, seconds)
+  for edit recent in @recents { recent.seconds += seconds }
+  @recents.retain(recent => recent.seconds < effect_seconds)
+  for happening in happenings { @recents.push(Recent { happening }) }
 }
 
 fn enter_stage() {

@@ -33,9 +33,14 @@ fn run_frames(canvas: HTMLCanvasElement) {
     size = xy(F64(max(width, 1)), F64(max(height, 1)))
     fit(canvas, size)
     play.run_frame((now - last_frame).clamp(0.0, longest_frame_ms) / 1000.0, size)
-    draw_scene(pen, play.camera.frame(size), play.game, now / 1000.0)
+    draw_scene(pen, play.camera.frame(size), play.game, play.recents, wobble_time(now))
     last_frame = now
   }
+}
+
+// For someone who has asked for less motion, the set holds still and only the game moves.
+fn wobble_time(now: F64) -> F64 {
+  if Window.matches_media("(prefers-reduced-motion: reduce)") { 0.0 } else { now / 1000.0 }
 }
 
 fn fit(canvas: HTMLCanvasElement, size: Vector) {

@@ -10,6 +10,7 @@ import ../rules/visitor { Visitor }
 import ./beetles
 import ./camera { Framing }
 import ./clay { Pen }
+import ./effects { Recent }
 import ./flower
 import ./hall { draw_hall }
 import ./people
@@ -21,7 +22,7 @@ import ./shot { Shot, posed }
 // Something that stands on the floor, and so hides whatever is behind it.
 type Upright = bed(Bed) | standing(Visitor) | prop(Prop) | gardener(Gardener)
 
-pub fn draw_scene(pen: Pen, framing: Framing, game: Game, time: F64) {
+pub fn draw_scene(pen: Pen, framing: Framing, game: Game, recents: [Recent], time: F64) {
   pixels = F64(pen.canvas.width) / (2.0 * framing.reach.x)
   corner = (framing.reach - framing.center) * pixels
   pen.set_transform(pixels, 0, 0, pixels, corner.x, corner.y)
@@ -34,7 +35,7 @@ pub fn draw_scene(pen: Pen, framing: Framing, game: Game, time: F64) {
   sausage.draw_sausage(shot, game)
   if game.race is some(race) { beetles.draw_scent(shot, race.player, game.trail) }
   flower.draw_spadix(shot, flower.bloom_of(game))
-  draw_fallen(shot, game)
+  draw_fallen(shot, game, recents)
   draw_uprights(shot, game)
   sausage.draw_snout(shot, game)
   draw_reeling(shot, game)
@@ -45,13 +46,15 @@ pub fn draw_scene(pen: Pen, framing: Framing, game: Game, time: F64) {
   }
 
   plants.draw_near_border(shot)
+  for recent in recents { effects.draw_effect(shot, recent) }
+  effects.draw_close_up(shot, recents)
 }
 
-fn draw_fallen(shot: Shot, game: Game) {
+fn draw_fallen(shot: Shot, game: Game, recents: [Recent]) {
   for body in game.house.crowd.fallen {
     seconds = seconds_of(game.house.tick - body.tick)
     if people.is_reeling(seconds) or not shot.shows(body.belly, 160.0) { continue }
-    people.draw_fallen(shot, body, seconds, 0.0)
+    people.draw_fallen(shot, body, seconds, effects.squash_of(body.visitor.ticket, recents))
   }
 }
 
