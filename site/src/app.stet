@@ -2,6 +2,7 @@ import icons { Icon }
 import widgets/shortcuts { Command }
 import ./controls
 import ./play
+import ./saved
 import ./screen { Screen }
 import ./views/hud { Hud }
 import ./views/pause { PauseCard }
@@ -35,6 +36,9 @@ view Page() {
       if play.is_steerable {
         <button aria-label="Pause" on.click={play.pause()}><Icon name={icons.pause}/></button>
       }
+      <button aria-label="Mute" aria-pressed={saved.is_muted} on.click={saved.toggle_mute()}>
+        <Icon name={if saved.is_muted { icons.volume_x } else { icons.volume_2 }}/>
+      </button>
     </div>
     if play.mode == :paused { <PauseCard/> }
     if play.is_verdict_due { <Verdict game={play.game}/> }

@@ -95,3 +95,10 @@ test "a victim's face is shown in close-up, for a moment" {
   floor = tab.color_at(css("canvas"), 115.0, 150.0)
   expect floor.g < floor.r
 }
+
+test "muting lasts until the next visit" {
+  tab = open_tab("/")
+  tab.click("Mute")
+  tab.reload()
+  expect tab.attribute("Mute", "aria-pressed") == "true"
+}

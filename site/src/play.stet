@@ -9,10 +9,14 @@ import ./rules/score { tally_of }
 import ./rules/ticks { tick_seconds, ticks_per_second }
 import ./rules/vector { Vector, xy }
 import ./saved
+import ./sound
 
 pub type Mode = title | playing | paused
 
 const poster_camera = Camera { focus: xy(400, -90), zoom: 1.0 }
+
+// The gardener sneezes all night, but he's only heard from this near.
+const earshot = 800.0
 
 pub var mode = Mode.title
 pub var game = poster()
@@ -52,6 +56,7 @@ pub fn begin(night: Night) {
   @camera = camera_for(@game)
   @recents = []
   controls.let_go()
+  enter_stage()
 }
 
 // A key or a button that's let go during the pause may never be reported.
@@ -66,6 +71,17 @@ task pause_when_away {
   loop {
     await Window.wait_for(["blur", "visibilitychange"])
     pause()
+  }
+}
+
+task play_tuba {
+  run while @mode == :playing and @game.stage is :seeping | :racing
+
+  var beat = 0
+  loop {
+    sound.play_beat(beat)
+    beat += 1
+    await sleep(if @game.stage == :racing { 150ms } else { 240ms })
   }
 }
 
@@ -84,9 +100,16 @@ pub fn run_frame(seconds: F64, window: Vector) {
   @camera.follow(@game, seconds)
   for edit recent in @recents { recent.seconds += seconds }
   @recents.retain(recent => recent.seconds < effect_seconds)
-  for happening in happenings { @recents.push(Recent { happening }) }
+  for happening in happenings { notice(happening) }
+}
+
+fn notice(take happening: Happening) {
+  if happening is :sneezed(place) and place.distance_to(@camera.focus) > earshot { return }
+  sound.play_happening(happening)
+  @recents.push(Recent { happening })
 }
 
 fn enter_stage() {
+  sound.play_stage(@game.stage)
   if tally_of(@game) is some(tally) { saved.record(@game.night, tally.honors(@game.night)) }
 }
