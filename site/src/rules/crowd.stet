@@ -3,8 +3,9 @@ import ./ticks { tick_seconds }
 import ./vector { Vector, xy }
 import ./visitor { Visitor }
 
-// The stink grazes any nose that's this near its middle.
-pub const graze_radius = 50.0
+// The stink grazes any nose that's this near its middle, which is about where they're seen to
+// touch.
+const graze_radius = 60.0
 
 // A buckle takes this many ticks to pass from one visitor to the next.
 const buckle_ticks = 9

@@ -4,8 +4,8 @@ fn three_aunts() -> Crowd {
 
 test "only a nose can be grazed, and not a pair of boots" {
   crowd = three_aunts()
-  expect crowd.nose_near(xy(162, -96 - 49)) == 1
-  expect crowd.nose_near(xy(162, -96 - 51)) is none
+  expect crowd.nose_near(xy(162, -96 - 59)) == 1
+  expect crowd.nose_near(xy(162, -96 - 61)) is none
   expect crowd.nose_near(xy(200, 0)) is none
 }
 

@@ -42,9 +42,10 @@ pub fn greedy(game: Game) -> Vector? {
   if next is some(visitor) { by_keys(visitor.nose() - here) } else { xy(1, 0) }
 }
 
-// Leads the beetle along the road with a mouse, and lets go near the edge.
+// Leads the beetle along the road with a mouse, and lets go when it's heading for the edge.
 pub fn careful(game: Game) -> Vector? {
   player = (try game.race).player
-  if player.lane.abs() > game.trail.lump.width() * 0.45 { return none }
+  drift = toward(player.heading).dot(game.trail.homeward_at(player.distance()).sideways())
+  if (player.lane + drift * 30.0).abs() > game.trail.lump.width() / 2.0 { return none }
   game.trail.point_at(player.distance() - 70.0) - game.place()
 }

@@ -17,7 +17,7 @@ pub data Race { player: Beetle, rivals: List<Beetle> }
 // The player starts at the very end of the trail, and the slowest rival starts in front. The rivals
 // get hungrier each night.
 pub fn Race.new(trail: Trail, night: Night) -> Race {
-  hunger = 0.83 + 0.022 * F64(Int(night))
+  hunger = 0.83 + 0.017 * F64(Int(night))
   rivals = Breed.all.filter(breed => breed != :you).map(breed => {
     rival = Beetle(breed, trail, lead: 6 * Int(breed), lane: favorite_lane(breed, trail))
     Beetle { ..rival, pace: breed.pace * hunger }

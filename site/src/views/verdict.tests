@@ -30,21 +30,21 @@ test "a straight night is raced on its own trail, won, added up and remembered" 
   await_verdict(tab)
   expect laid is not none and tab.attribute(css("dialog polyline"), "points") == laid
 
-  // Four of the lump's 54 pinches are gone, and 96 × 50 / 54 is 88.9.
-  expect tab.is_visible("You laid 40 m of stink, 89 cm wide.")
+  // Seven of the lump's 54 pinches are gone, which leaves 96 × 47 / 54 cm over the bare 40 m.
+  expect tab.is_visible("You laid 40 m of stink, 83 cm wide.")
   expect tab.texts(css(".tally div")) == [
-    "4 of 18 fainted 400",
-    "Longest chain: 2 100",
+    "7 of 18 fainted 700",
+    "Longest chain: 4 200",
     "1st beetle home 1,500",
-    "26 s to spare 520",
-    "Score best 2,520 2,520",
+    "27 s to spare 540",
+    "Score best 2,940 2,940",
   ]
 
   expect tab.texts(css(".prizes li")) == ["Get home", "Come first", "Floor 10 (missed)"]
   tab.click("Next night")
   expect gauges(tab) == ["60 s", "96 cm", "0 goal 15"]
   tab.reload()
-  expect tab.texts(css(".night:enabled")) == ["1. Members’ Preview 2,520", "2. Word Gets Round"]
+  expect tab.texts(css(".night:enabled")) == ["1. Members’ Preview 2,940", "2. Word Gets Round"]
   expect tab.is_visible(role(:img, "2 of 3 rosettes")) and tab.is_visible("Start night 2")
 }
 
