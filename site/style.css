@@ -82,8 +82,9 @@ button:focus-visible { outline: 3px solid #ff8a1e; outline-offset: 2px; }
 /* The cards. */
 
 dialog.slab { width: min(30rem, 100vw - 24px); padding: 22px 26px 26px; border: none; color: var(--ink); }
-dialog::backdrop { background: rgb(18 8 34 / 0.25); backdrop-filter: none; }
+dialog::backdrop { background: rgb(18 8 34 / 0.12); backdrop-filter: none; }
 dialog h2 { color: var(--frill); font-size: 1.7rem; font-weight: 900; line-height: 1.15; }
+dialog p { color: inherit; }
 .choices { display: flex; flex-wrap: wrap; gap: 10px; }
 .choices button { flex: auto; }
 
@@ -113,8 +114,15 @@ dialog h2 { color: var(--frill); font-size: 1.7rem; font-weight: 900; line-heigh
   background: radial-gradient(transparent 60%, rgb(18 8 34 / 0.45));
 }
 
-.hud footer { position: absolute; inset: auto 12px 12px; display: grid; justify-items: center; gap: 8px; }
-.hud .route { height: 64px; max-width: 100%; }
+.hud header {
+  display: flex;
+  flex-wrap: wrap;
+  justify-content: space-between;
+  gap: 8px 16px;
+  margin-right: 110px;
+}
+
+.hud .route { height: 66px; max-width: 100%; }
 
 .gauges { display: flex; gap: 8px; margin: 0; }
 .gauges > div { padding: 7px 16px 9px; white-space: nowrap; }
@@ -146,7 +154,20 @@ dialog h2 { color: var(--frill); font-size: 1.7rem; font-weight: 900; line-heigh
   animation: plop 0.33s steps(4);
 }
 
-.hint { margin: 0; padding: 8px 18px; border-radius: var(--pinched); background: rgb(29 23 51 / 0.85); color: var(--cream); font-weight: 700; text-align: center; }
+.hint {
+  position: absolute;
+  inset: auto 12px 16px;
+  width: fit-content;
+  margin: 0 auto;
+  padding: 8px 18px;
+  border-radius: var(--pinched);
+  background: rgb(29 23 51 / 0.85);
+  color: var(--cream);
+  font-size: 1.1rem;
+  font-weight: 700;
+  text-align: center;
+}
+
 .hint:empty { visibility: hidden; }
 
 /* The map. */
@@ -181,7 +202,10 @@ dialog h2 { color: var(--frill); font-size: 1.7rem; font-weight: 900; line-heigh
 
 @media (max-width: 640px) {
   .title nav { grid-template-columns: repeat(3, 1fr); }
+  .title { padding-top: 60px; }
+  .title p { font-size: 1rem; }
   .tools { flex-direction: column; }
+  .hud header { margin-right: 50px; }
 }
 
 @media (prefers-reduced-motion: reduce) {

@@ -17,7 +17,7 @@ pub fn camera_for(game: Game) -> Camera {
     :opening => Camera { focus: xy(110, -110), zoom: 1.1 }
     :over(:home(_)) | :over(:collapsed) => Camera { focus: xy(170, -50), zoom: 1.25 }
     :seeping | :over(:snapped) => Camera {
-      focus: xy(place.x + 150.0, place.y * 0.5 - 90.0),
+      focus: xy(place.x + 150.0, place.y * 0.5 - 60.0),
       zoom: 1.0,
     }
     :hatching | :racing => Camera { focus: xy(place.x - 150.0, place.y * 0.65 - 40.0), zoom: 1.25 }

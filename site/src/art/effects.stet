@@ -95,7 +95,10 @@ pub fn draw_close_up(shot: Shot, recents: [Recent]) {
   recent = recents.last_where(it => it.happening is :fainted(_, _)) else return
   :fainted(visitor, _) = recent.happening else return
   mold = Mold { left: -108, top: -108, right: 108, bottom: 108 }
-  shot.at(shot.center - shot.reach + xy(128, 235), () => {
+
+  // On an upright phone, the map is under the gauges, so the locket hangs lower.
+  drop = if shot.reach.y > shot.reach.x { 310.0 } else { 235.0 }
+  shot.at(shot.center - shot.reach + xy(128, drop), () => {
     shot.model("locket", mold, (edit clay) => {
       clay.ball(0, 0, 92, "#2f5f66")
       clay.coil("M92 0a92 92 0 1 0 0 1", 15, "#e8bc5c")

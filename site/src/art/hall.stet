@@ -19,16 +19,18 @@ pub fn draw_hall(shot: Shot, garden: Garden) {
   wall = Mold { left: -1, top: -460, right: bay_width + 1.0, bottom: 20, boils: false }
   for bay in shot.strips(bay_width) {
     shot.at(xy(F64(bay) * bay_width, wall_foot), () => {
-      shot.model("floor", floor, sculpt_floor)
+      lamp = F64(bay.floor_mod(2)) * bay_width
+      shot.model("floor {lamp}", floor, (edit clay) => {
+        sculpt_floor(edit clay)
+        light_floor(clay, lamp)
+      })
+
       shot.model("wall", wall, sculpt_wall)
     })
   }
 
   draw_carpet(shot, garden)
   draw_ropes(shot, garden)
-  for lamp in shot.strips(800.0, margin: 400.0) {
-    shot.glow(xy(F64(lamp) * 800.0, 0), xy(470, 380), "255 196 130", 0.17)
-  }
 }
 
 // The moon and the stars are far away, so they travel with the camera.
@@ -85,6 +87,16 @@ fn sculpt_floor(edit clay: Clay) {
       if clay.luck.chance(0.3) { clay.thumbprint(x + 48.0 + clay.jitter(20.0), y + 33.0, 24) }
     }
   }
+}
+
+// The pools of lamplight are painted on, which saves covering the screen again in every frame.
+fn light_floor(clay: Clay, lamp: F64) {
+  pen = clay.pen
+  light = pen.create_radial_gradient(lamp, -wall_foot, 80, lamp, -wall_foot, bay_width)
+  light.add_color_stop(0, "rgb(255 196 130 / 0.19)")
+  light.add_color_stop(1, "rgb(255 196 130 / 0)")
+  pen.fill_style = light
+  pen.fill_rect(-1, 0, bay_width + 2.0, 980)
 }
 
 fn sculpt_wall(edit clay: Clay) {

@@ -8,29 +8,31 @@ pub view Hud(game: Game) {
   live fainted = game.house.crowd.fallen.size
 
   <div class="hud">
-    <dl class="gauges">
-      <Gauge name="Bloom" is_alarming={game.seconds_left() <= 10}>"{game.seconds_left()} s"</Gauge>
-      <Gauge name="Road home" is_alarming={words.is_about_to_snap(game)}>
-        <i class="girth" style.height="{words.road_width(game) / 4}px"></i>
-        "{words.road_width(game)} cm"
-      </Gauge>
-      if game.race is some(race) {
-        position = if game.stage is :over(:home(final)) { final } else { race.position() }
-        <Gauge name="Place">"{words.ordinal(position)} " <small>"of 5"</small></Gauge>
-      } else {
-        <Gauge name="Fainted">
-          "{@fainted} "
-          <small>
-            if @fainted < game.night.quota { "goal {game.night.quota}" } else { "goal met" }
-          </small>
+    <header>
+      <dl class="gauges">
+        <Gauge name="Bloom" is_alarming={game.seconds_left() <= 10}>
+          "{game.seconds_left()} s"
         </Gauge>
-      }
-    </dl>
-    if not @headline.is_empty() { <p class="headline" key={@headline}>{@headline}</p> }
-    <footer>
-      <p class="hint" role="status">{words.hint(game)}</p>
+        <Gauge name="Road home" is_alarming={words.is_about_to_snap(game)}>
+          <i class="girth" style.height="{words.road_width(game) / 4}px"></i>
+          "{words.road_width(game)} cm"
+        </Gauge>
+        if game.race is some(race) {
+          position = if game.stage is :over(:home(final)) { final } else { race.position() }
+          <Gauge name="Place">"{words.ordinal(position)} " <small>"of 5"</small></Gauge>
+        } else {
+          <Gauge name="Fainted">
+            "{@fainted} "
+            <small>
+              if @fainted < game.night.quota { "goal {game.night.quota}" } else { "goal met" }
+            </small>
+          </Gauge>
+        }
+      </dl>
       <RouteMap game={game}/>
-    </footer>
+    </header>
+    if not @headline.is_empty() { <p class="headline" key={@headline}>{@headline}</p> }
+    <p class="hint" role="status">{words.hint(game)}</p>
   </div>
 }
 

@@ -56,7 +56,10 @@ view Homecoming(game: Game, tally: Tally) {
     <Line points={tally.fainting_points()}>"{tally.fainted} of {game.night.visitors} fainted"</Line>
     <Line points={tally.chain_points()}>"Longest chain: {tally.longest_chain}"</Line>
     <Line points={tally.race_points()}>"{ordinal(tally.position)} beetle home"</Line>
-    <Line points={tally.time_points()}>"{tally.seconds_spare} s to spare"</Line>
+    <Line points={tally.time_points()}>
+      "{tally.seconds_spare} s to spare"
+      if game.reprieve > 0 { <small>" (extra time doesn’t count)"</small> }
+    </Line>
     <Line points={tally.score()}>
       "Score " <small>"best {saved.album.best(game.night).score.with_commas()}"</small>
     </Line>

@@ -39,6 +39,10 @@ pub fn hint(game: Game) -> Text {
     :seeping if is_about_to_snap(game) =>
       "You’ll snap at {snapping_width} cm. Make for the beetles!"
     :seeping if game.seconds_left() <= 15 => "The bloom is drooping. Make for the beetles!"
+    :seeping if is_early and game.night == :third =>
+      "They’ve switched the ceiling fans on. Mind the draught."
+    :seeping if is_early and game.night == :fourth =>
+      "The gardener can’t smell a thing, but mind his sneezes and his boots."
     :seeping if is_early => "Graze noses for speed. The beetles are at the far end →"
     :racing if (game.race?.player.tumble else 0) > 0 =>
       "Over the edge! Steer along the arrows, or let go for the bends."
