@@ -1,6 +1,6 @@
 // Heads, which face left, with the origin in the middle.
 import browser
-import math { tau }
+
 import ../rules/vector { toward }
 import ../rules/visitor { Who }
 import ./clay { Clay }
@@ -13,9 +13,9 @@ pub table Look | fold: F64 | is_close_up: Bool {
   uneasy       | 0.0       | false
   aghast       | 0.0       | true
   wincing      | 0.28      | true
-  puckered     | 0.55      | true
-  imploded     | 0.8       | true
-  out_cold     | 0.15      | false
+  puckered     | 0.65      | true
+  imploded     | 1.0       | true
+  out_cold     | 0.0       | false
 }
 
 pub table skin_of(who: Who) -> Str {
@@ -50,32 +50,38 @@ pub fn draw_head(shot: Shot, who: Who, look: Look) {
 
 fn sculpt_head(edit clay: Clay, who: Who, look: Look) {
   sculpt_hair(edit clay, who)
-  clay.egg(0, 0, 28.0 + 5.0 * look.fold, 30.0 - 4.0 * look.fold, skin_of(who))
+  clay.egg(0, 0, 28.0 + 4.0 * look.fold, 30.0 - 8.0 * look.fold, skin_of(who))
   clay.thumbprint(9, 11, 13)
-  clay.egg(24, 1, 6, 8, skin_of(who))
-  if look.fold > 0.2 { sculpt_creases(edit clay, look.fold) }
-
-  // The whole face is sucked toward one point.
-  clay.pen.translate(-6, 2)
-  clay.pen.scale(1.0 - look.fold * 0.9, 1.0 - look.fold * 0.8)
-  clay.pen.translate(6, -2)
+  clay.egg(24.0 + 6.0 * look.fold, 1, 6, 8, skin_of(who))
+  if look.fold > 0.0 { return sculpt_folded_face(edit clay, who, look) }
   sculpt_eyes(edit clay, who, look)
   sculpt_mouth(edit clay, look)
   sculpt_trimmings(edit clay, who)
   sculpt_nose(edit clay, who)
 }
 
-fn sculpt_creases(edit clay: Clay, fold: F64) {
-  clay.ball(-7, 2, 17.0 * fold, "rgb(90 25 40 / 0.6)")
-  for i in 0..11 {
-    way = toward(F64(i) / 11.0 * tau)
-    bend = way * (11.0 * fold) + way.sideways() * 3.0
-    end = way * (fold * (21.0 + 6.0 * way.x))
-    clay.groove(
-      "M{way.x * 8.0 - 7.0} {way.y * 8.0 + 2.0}q{bend.x} {bend.y} {end.x} {end.y}",
-      width: 1.8,
-    )
-  }
+// The nose retreats into the head, and the brow and the chin close over it like a bun.
+fn sculpt_folded_face(edit clay: Clay, who: Who, look: Look) {
+  fold = look.fold
+  shifted(edit clay, 5.0 * fold, 4.0 * fold, (edit it) => sculpt_nose(edit it, who))
+  shifted(edit clay, -6.0 * fold, -9.0 * fold, (edit it) => {
+    it.egg(-5, 22, 18.0 + 11.0 * fold, 9.0 + 5.0 * fold, skin_of(who), tilt: 0.2 * fold)
+    sculpt_mouth(edit it, look)
+  })
+
+  shifted(edit clay, -5.0 * fold, 5.0 * fold, (edit it) => {
+    it.egg(-6, -17, 22.0 + 9.0 * fold, 13.0 + 3.0 * fold, skin_of(who), tilt: -0.2 * fold)
+    it.thumbprint(6, -21, 14)
+    sculpt_eyes(edit it, who, look)
+  })
+
+  sculpt_trimmings(edit clay, who)
+}
+
+fn shifted(edit clay: Clay, x: F64, y: F64, sculpt: fn(edit Clay)) {
+  clay.pen.translate(x, y)
+  sculpt(edit clay)
+  clay.pen.translate(-x, -y)
 }
 
 fn sculpt_eyes(edit clay: Clay, who: Who, look: Look) {

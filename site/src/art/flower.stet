@@ -87,13 +87,17 @@ fn sculpt_pot(edit clay: Clay) {
 
 // A spike that tapers along a curve, which bends over as it droops.
 fn sculpt_spadix(edit clay: Clay, droop: F64) {
-  tip = xy(-4, -292).mixed(xy(-186, 70), droop * droop * 0.5 + droop * 0.5)
-  bend = xy(4, -150).mixed(xy(-60, -220), droop)
+  var spine = xy(0, 14), left = "", right = ""
+  for joint in 0..=20 {
+    up = F64(joint) / 20.0
+    way = toward(-tau / 4.0 - droop * 3.5 * up.pow(1.3))
+    edge = way.sideways() * (42.0 - 35.0 * up * up)
+    left = "{left} {spine.x - edge.x},{spine.y - edge.y}"
+    right = "{spine.x + edge.x},{spine.y + edge.y} {right}"
+    spine += way * 15.5
+  }
+
   clay.egg(0, 4, 56, 46, "#4d0f33")
-  clay.slab(
-    "M-40 14Q{bend.x - 44.0} {bend.y + 50.0 * droop} {tip.x - 11.0 + 24.0 * droop} {tip.y}Q{tip.x} {tip.y - 26.0 + 50.0 * droop} {tip.x + 11.0 - 24.0 * droop} {tip.y - 14.0 * droop}Q{bend.x + 46.0} {bend.y - 50.0 * droop} 40 14Q0 46 -40 14Z",
-    "#f0d77c",
-    depth: 15,
-  )
+  clay.slab("M{left} {spine.x},{spine.y} {right} Q0 46 -42 14Z", "#f0d77c", depth: 15)
   for i in 0..4 { clay.thumbprint(clay.jitter(6.0), -20.0 - F64(i) * 58.0, 20) }
 }
