@@ -1,12 +1,12 @@
 // One night, from the flower's opening to the last beetle's return.
-import ./beetle { crawl, trot }
+import ./beetle { crawl, hairs_per_cm, trot }
 import ./glasshouse { Glasshouse }
 import ./happening { Happening }
 import ./night { Night }
 import ./outing { Outing }
 import ./race { Race }
 import ./ticks { ticks_per_second }
-import ./trail { Trail }
+import ./trail { Trail, step_cm }
 import ./vector { Vector }
 
 pub const opening_ticks = 2 * ticks_per_second
@@ -82,6 +82,16 @@ pub fn Game.advance(edit self, wish: Vector?, edit happenings: List<Happening>) 
   }
 
   claim if old @stage == :racing { to_go(self) <= max(to_go(old self) - crawl, 0) }
+
+  // The race is the whole length of the trail, and nobody is home until they've run it.
+  claim if old @stage == :seeping and @stage == :hatching {
+    to_go(self) == (@trail.points.size - 1) * step_cm * hairs_per_cm
+  }
+
+  claim if @stage == :racing { old @stage is :hatching | :racing }
+  claim if @stage is :over(:home(_)) and @stage != old @stage {
+    old @stage == :racing and to_go(self) == 0
+  }
 
   @stage_ticks += 1
   @house.advance(edit happenings)
