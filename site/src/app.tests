@@ -4,6 +4,7 @@ import ./playing { gauges, number_in, player_place, start_first_night }
 with test_tabs
 
 test "a red carpet runs across the floor" {
+  set_time_limit(120s)
   tab = start_first_night()
   wait(300ms)
   color = tab.color_at(css("canvas"), 940.0, 715.0)
@@ -11,6 +12,7 @@ test "a red carpet runs across the floor" {
 }
 
 test "the flower begins as a green bud" {
+  set_time_limit(120s)
   tab = start_first_night()
   wait(300ms)
   color = tab.color_at(css("canvas"), 520.0, 590.0)
@@ -18,6 +20,7 @@ test "the flower begins as a green bud" {
 }
 
 test "the flower opens, and the stink comes out" {
+  set_time_limit(120s)
   tab = start_first_night()
   wait(5s)
   color = tab.color_at(css("canvas"), 350.0, 480.0)
@@ -25,6 +28,7 @@ test "the flower opens, and the stink comes out" {
 }
 
 test "the first nose shows on the gauges and on the map" {
+  set_time_limit(120s)
   tab = start_first_night()
   expect gauges(tab) == ["55 s", "96 cm", "0 goal 10"]
   expect tab.count(css(".standing")) == 18
@@ -37,6 +41,7 @@ test "the first nose shows on the gauges and on the map" {
 }
 
 test "only the first night is open to a newcomer, or if the saved album is damaged" {
+  set_time_limit(120s)
   tab = open_blank_tab()
   tab.store(:local, "album", each<Str?>(none, "\{oops"))
   tab.visit("/")
@@ -46,6 +51,7 @@ test "only the first night is open to a newcomer, or if the saved album is damag
 }
 
 test "a pause stops the clock, and forgets a key that's let go meanwhile" {
+  set_time_limit(120s)
   tab = start_first_night()
   tab.key_down("up")
   tab.press("escape")
@@ -61,6 +67,7 @@ test "a pause stops the clock, and forgets a key that's let go meanwhile" {
 }
 
 test "leaving the tab pauses the night" {
+  set_time_limit(120s)
   tab = start_first_night()
   tab.hide()
   tab.show()
@@ -70,6 +77,7 @@ test "leaving the tab pauses the night" {
 }
 
 test "a restart gives a fresh lump and stands everyone up" {
+  set_time_limit(120s)
   tab = start_first_night()
   wait(6s)
   expect tab.count(css(".fallen")) == 1
@@ -78,6 +86,7 @@ test "a restart gives a fresh lump and stands everyone up" {
 }
 
 test "it fits a phone" {
+  set_time_limit(120s)
   tab = open_tab("/")
   tab.resize(360, 700)
   expect not tab.overflows_horizontally(css(".title"))
@@ -87,6 +96,7 @@ test "it fits a phone" {
 }
 
 test "a victim's face is shown in close-up, for a moment" {
+  set_time_limit(120s)
   tab = start_first_night()
   wait(5750ms)
   locket = tab.color_at(css("canvas"), 115.0, 150.0)
@@ -97,8 +107,17 @@ test "a victim's face is shown in close-up, for a moment" {
 }
 
 test "muting lasts until the next visit" {
+  set_time_limit(120s)
   tab = open_tab("/")
   tab.click("Mute")
   tab.reload()
   expect tab.attribute("Mute", "aria-pressed") == "true"
+}
+
+test "pressing things at random breaks nothing" {
+  set_time_limit(180s)
+  tab = open_tab("/")
+  tab.resize(700, 500)
+  tab.set_frame_rate(4)
+  tab.run_random_steps(40)
 }

@@ -4,6 +4,7 @@ import ./playing { player_place, start_first_night }
 with test_tabs
 
 test "the arrow keys and WASD both steer the stink" {
+  set_time_limit(120s)
   (key, way) = each(("up", -1.0), ("s", 1.0))
   tab = start_first_night()
   wait(3s)
@@ -13,6 +14,7 @@ test "the arrow keys and WASD both steer the stink" {
 }
 
 test "the stink follows the mouse, with no need to press" {
+  set_time_limit(120s)
   tab = start_first_night()
   wait(3s)
   tab.point_at(css("canvas"), 700.0, 100.0)
@@ -21,6 +23,7 @@ test "the stink follows the mouse, with no need to press" {
 }
 
 test "a finger steers the way that it's dragged, wherever it is, and a second is ignored" {
+  set_time_limit(120s)
   tab = start_first_night()
   wait(3s)
   tab.finger_down(css("canvas"), 900.0, 120.0)
@@ -33,6 +36,7 @@ test "a finger steers the way that it's dragged, wherever it is, and a second is
 }
 
 test "a touch that's interrupted stops steering" {
+  set_time_limit(120s)
   tab = start_first_night()
   tab.finger_down(css("canvas"), 900.0, 120.0)
   tab.finger_move(css("canvas"), 900.0, 200.0)

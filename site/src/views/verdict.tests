@@ -17,6 +17,11 @@ fn find_beetles(tab: BrowserTab) {
   tab.key_up("right")
 }
 
+fn is_stink(tab: BrowserTab, x: F64, y: F64) -> Bool {
+  color = tab.color_at(css("canvas"), x, y)
+  color.g > color.r + 25 and color.g > color.b + 70
+}
+
 fn await_verdict(tab: BrowserTab) {
   expect becomes_true(60s, () => tab.is_visible(role(:dialog, "The end of the night")))
 }
@@ -25,6 +30,10 @@ test "a straight night is raced on its own trail, won, added up and remembered" 
   set_time_limit(180s)
   tab = small_night()
   find_beetles(tab)
+
+  // In this window the road's middle is 276 pixels down, and 83 cm is 55 pixels.
+  expect [240.0, 254.0, 298.0, 312.0].map(y => is_stink(tab, 275.0, y))
+    == [false, true, true, false]
   tab.key_down("left")
   laid = tab.attribute(css(".hud polyline"), "points")
   await_verdict(tab)

@@ -1,0 +1,14 @@
+import ../rules/players { go_out, greedy, hold }
+import ../rules/vector { xy }
+
+test "a stink is warned while it can still reach the beetles" {
+  var game = Game(:first)
+  while not game.house.crowd.standing.is_empty() { hold(edit game, greedy(game), 15) }
+  while game.stage == :seeping and not is_about_to_snap(game) {
+    hold(edit game, xy(3000, 0) - game.place(), 15)
+  }
+
+  expect hint(game) == "You’ll snap at 24 cm. Make for the beetles!"
+  go_out(edit game, _ => xy(1, 0))
+  expect game.stage == :hatching and headline(game) == "You’re a beetle! 3"
+}
