@@ -38,6 +38,18 @@ test "the first nose shows on the gauges and on the map" {
   expect gauges(tab) == ["51 s", "94 cm", "1 goal 10"]
   expect tab.count(css(".standing")) == 17 and tab.count(css(".fallen")) == 1
   expect number_in(tab, ".fallen", "cy") == 0.0
+  expect tab.attribute(css("polyline"), "points")?.starts_with("0,0 32,0 64,0 ") == true
+}
+
+test "Lady Ptarmigan's purple coat is painted on the road, where she fell" {
+  set_time_limit(120s)
+  tab = start_first_night()
+  wait(7s)
+
+  // The middle of the window is about 130 cm ahead of the stink, and a centimeter is 0.9 pixels.
+  x = 640.0 + 0.9 * (number_in(tab, ".fallen", "cx") - player_place(tab).x - 130.0)
+  color = tab.color_at(css("canvas"), x, 454.0)
+  expect color.r > 150 and color.b > color.g + 60
 }
 
 test "only the first night is open to a newcomer, or if the saved album is damaged" {
