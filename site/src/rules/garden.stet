@@ -78,7 +78,12 @@ fn glance(wish: Vector, heading: Vector, outward: Vector) -> Vector {
     outward.sideways()
   }
 
+  // While it's heading in, the shorter turn to a wish may be through the surface, so the wish
+  // waits.
+  aside = along + outward * 0.25
+  if heading.dot(outward) < 0.0 { return aside }
+
   // To double back, it has to swing away from the surface and not through it.
   if wish.dot(along) < -0.3 { return outward - along * 0.5 }
-  if wish.dot(outward) >= 0.0 { wish } else { along + outward * 0.25 }
+  if wish.dot(outward) >= 0.0 { wish } else { aside }
 }
