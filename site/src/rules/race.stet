@@ -75,6 +75,10 @@ fn rival_wish(rival: Beetle, trail: Trail) -> Vector? {
   trail.point_at(ahead) + trail.homeward_at(ahead).sideways() * lane - rival.place(trail)
 }
 
+spec fn is_over_a_belly(runner: Beetle, trail: Trail, house: Glasshouse) -> Bool {
+  any body in house.crowd.fallen { body.belly.distance_to(runner.place(trail)) < 30.0 }
+}
+
 fn scuttle(
   edit runner: Beetle,
   trail: Trail,
@@ -88,6 +92,13 @@ fn scuttle(
   }
 
   claim identical(house.crowd, old house.crowd)
+
+  // Every fainted visitor is a ramp, whoever they are, and nothing else is.
+  claim if is_over_a_belly(runner, trail, house) and runner.tumble == 0 and runner.to_go > 0 {
+    runner.flight > 0
+  }
+
+  claim if old runner.flight == 0 and runner.flight > 0 { is_over_a_belly(runner, trail, house) }
 
   was_upright = runner.tumble == 0
   runner.run(trail, wish, house.wind_at(runner.place(trail)))

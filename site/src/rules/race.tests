@@ -1,6 +1,8 @@
+import ./crowd { Crowd }
 import ./gardener { Gardener }
 import ./lump { Lump }
 import ./vector { xy }
+import ./visitor { Visitor, Who }
 
 // It's 16 m long and 90 cm wide.
 fn straight() -> Trail {
@@ -35,6 +37,42 @@ test "a fainted visitor is a ramp, which saves time" {
   (ticks, happenings) = dash_through(edit house)
   expect ticks < clear_run() - 10
   expect happenings is [:bounced(:you, 2, _)]
+}
+
+// These people lie along the road, 4 m apart.
+fn strewn_with(people: [Who]) -> Glasshouse {
+  var crowd =
+    Crowd(List.filled_by(people.size, i => Visitor { ticket: i, who: people[i], place: xy(0, 0) }))
+  for i in 0..people.size { _ = crowd.faint(0, xy(400.0 * F64(i + 1), 0), xy(1, 0), 0) }
+  Glasshouse { ..tidy_house(), crowd }
+}
+
+test "every belly on the road gives one bounce and saves time, whoever's it is" {
+  who = each(Who.all)
+  var house = strewn_with([who, who, who])
+  (ticks, happenings) = dash_through(edit house)
+  expect ticks < clear_run() - 30
+  expect happenings is [:bounced(:you, 2, _), :bounced(:you, 1, _), :bounced(:you, 0, _)]
+}
+
+test "a belly is a ramp for every rival, and for a beetle that's only trotting" {
+  trail = straight()
+  var house = strewn_with([:nanny]), race = Race(trail, :first), happenings = List<Happening>()
+  while not race.player.is_home() {
+    race.move_player(trail, edit house, none, edit happenings)
+    race.move_rivals(trail, edit house, edit happenings)
+  }
+
+  for breed in Breed.all {
+    expect happenings.count(it => it is :bounced(jumper, 0, _) and jumper == breed) == 1
+  }
+}
+
+test "a bounce carries a beetle over a hat" {
+  var house = strewn_with([:vicar])
+  house.props = [Prop { kind: :hat(:vicar), place: xy(320, 0) }]
+  expect dash_through(edit house).1 is [:bounced(:you, 0, _)]
+  expect not house.props[0].is_rolling()
 }
 
 test "a hat or a pram in the road costs time, and is kicked away" {
