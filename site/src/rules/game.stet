@@ -31,6 +31,8 @@ pub type Game {
 }
 
 pub fn Game.new(night: Night) -> Game {
+  claim result.night == night and identical(result.house, Glasshouse(night))
+
   bloom = night.seconds * ticks_per_second
   Game { night, house: Glasshouse(night), trail: Trail(night.lump()), bloom }
 }
@@ -68,6 +70,10 @@ pub fn Game.advance(edit self, wish: Vector?, edit happenings: List<Happening>) 
   claim @house.crowd.fallen.size >= old @house.crowd.fallen.size
   claim every i, body in old @house.crowd.fallen { identical(@house.crowd.fallen[i], body) }
   claim @house.crowd.size() == old @house.crowd.size()
+
+  // It's the same night throughout, with the same fans and the same gardener.
+  claim @night == old @night and identical(@house.garden, old @house.garden)
+  claim identical(@house.gardener, old @house.gardener)
 
   // There's one lump, and each faint costs it one pinch.
   claim @trail.lump.whole == old @trail.lump.whole

@@ -17,6 +17,11 @@ pub data Glasshouse {
 }
 
 pub fn Glasshouse.new(night: Night) -> Glasshouse {
+  // A night has everything that it promises.
+  claim result.crowd.standing.size == night.visitors and result.crowd.fallen.is_empty()
+  claim result.garden.fans.size == night.fans
+  claim (result.gardener is not none) == night.has_gardener
+
   garden = Garden(night)
   visitors = line_up(night, garden)
   props = clutter.park_prams(visitors)

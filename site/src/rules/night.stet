@@ -24,6 +24,11 @@ claim every early: Night {
   }
 }
 
+// The fans come on the third night and the gardener on the fourth, and both stay.
+claim every night: Night {
+  (night.fans > 0) == (night.number() >= 3) and night.has_gardener == (night.number() >= 4)
+}
+
 // A stink that goes dead straight and touches nobody leaves a road this wide, in centimeters.
 pub const widest = 96
 

@@ -1,5 +1,6 @@
 import ./crowd { Crowd }
 import ./clutter { park_prams }
+import ./garden { Fan }
 import ./gardener { Gardener }
 import ./lump { Lump }
 import ./vector { xy }
@@ -23,10 +24,10 @@ fn hall_with(people: [Who], crumbs: Int = 48_000_000) -> Run {
   Run { trail: Trail(Lump(crumbs, 1_000_000)), house }
 }
 
-fn Run.drift(edit self, seconds: Int) -> Progress {
+fn Run.drift(edit self, seconds: Int, wish: Vector? = Vector { x: 1.0 }) -> Progress {
   for _ in 0..seconds * ticks_per_second {
     @house.advance(edit @happenings)
-    progress = @outing.advance(edit @trail, edit @house, xy(1, 0), edit @happenings)
+    progress = @outing.advance(edit @trail, edit @house, wish, edit @happenings)
     if progress != :searching { return progress }
   }
 
@@ -83,4 +84,12 @@ test "the gardener's sneeze blows the stink off its line" {
   _ = run.drift(4)
   expect run.happenings.count(it => it is :sneezed(_)) == 1
   expect run.trail.tip().y < -30.0
+}
+
+test "a fan blows the stink off its line the way that it spins, steered or not" {
+  spin = each(1.0, -1.0)
+  var run = hall_with([])
+  run.house.garden.fans = [Fan { center: xy(560, 0), spin }]
+  _ = run.drift(3, wish: each<Vector?>(xy(1, 0), none))
+  expect run.trail.tip().y * spin < -60.0
 }

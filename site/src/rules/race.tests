@@ -1,4 +1,5 @@
 import ./crowd { Crowd }
+import ./garden { Fan }
 import ./gardener { Gardener }
 import ./lump { Lump }
 import ./vector { xy }
@@ -88,6 +89,19 @@ test "the gardener's boots cost time too" {
   house.gardener = Gardener { beat: 800.0 }
   house.tick = 1200
   expect dash_through(edit house).0 > clear_run() + 30
+}
+
+test "a fan blows a dashing beetle across the road, but not a trotting one" {
+  (spin, wish) = (each(1.0, -1.0), each<Vector?>(xy(-1, 0), none))
+  trail = straight()
+  var house = tidy_house(), race = Race(trail, :first), happenings = List<Happening>()
+  house.garden.fans = [Fan { center: xy(800, 0), spin }]
+  while race.player.distance() > 850.0 {
+    race.move_player(trail, edit house, wish, edit happenings)
+  }
+
+  blown = race.player.place(trail).y * spin
+  expect if wish is none { blown == 0.0 } else { blown > 10.0 }
 }
 
 test "the player starts last, and moves up for each rival that's passed" {

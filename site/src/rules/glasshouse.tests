@@ -1,0 +1,32 @@
+import ./vector { xy }
+
+fn is_in_the_hall(place: Vector, night: Night) -> Bool {
+  500.0 < place.x < F64(night.hall) - 500.0 and place.y.abs() < 200.0
+}
+
+test "every fan hangs over the way to the beetles, and they blow in turn one way and the other" {
+  night = each(Night.third, :fourth, :fifth, :sixth)
+  house = Glasshouse(night)
+  for i, fan in house.garden.fans {
+    expect is_in_the_hall(fan.center, night)
+    expect house.wind_at(fan.center + xy(100, 0)).distance_to(xy(0, [1.0, -1.0][i % 2])) < 1e-9
+    expect house.wind_at(fan.center + xy(240, 0)) == xy(0, 0)
+  }
+}
+
+test "the gardener paces the hall all night, and sneezes every three seconds" {
+  night = each(Night.fourth, :fifth, :sixth)
+  var house = Glasshouse(night), happenings = List<Happening>()
+  for _ in 0..60 * 120 { house.advance(edit happenings) }
+  sneezes = happenings.filter_map(it => if it is :sneezed(place) { some(place) } else { none })
+  expect sneezes.size == 20 and sneezes.all(place => is_in_the_hall(place, night))
+  expect sneezes.any(place => place.distance_to(sneezes[0]) > 300.0)
+}
+
+test "a sneeze blows away from his nose for half a second, and carries three meters" {
+  (tick, gust) = each((0, 0.0), (359, 0.0), (360, 1.6), (419, 1.6), (420, 0.0))
+  gardener = Gardener { beat: 2000.0 }
+  house = Glasshouse { ..Glasshouse(:first), gardener, tick }
+  expect house.wind_at(gardener.nose(tick) + xy(290, 0)) == xy(gust, 0)
+  expect house.wind_at(gardener.nose(tick) + xy(310, 0)) == xy(0, 0)
+}
