@@ -1,5 +1,6 @@
 // What the page tests share.
-import test_tabs { BrowserTab, css, open_tab }
+import test_tabs { BrowserTab, css, open_blank_tab, open_tab }
+import ./rules/night { Night }
 import ./rules/vector { Vector, xy }
 
 // Four frames a second is the fewest at which the game runs at full speed.
@@ -7,6 +8,18 @@ pub fn start_first_night() -> BrowserTab {
   tab = open_tab("/")
   tab.set_frame_rate(4)
   tab.click("Start night 1")
+  tab
+}
+
+// Starts a night in a small window, for a player who has scored 1,000 on each night before it.
+pub fn start_later_night(night: Night) -> BrowserTab {
+  bests = Night.all[..Int(night)].map(it => "\"{it.name}\":" + `{"score":1000,"got_home":true}`)
+  tab = open_blank_tab()
+  tab.store(:local, "album", `{"nights":{` + bests.join(",") + "}}")
+  tab.visit("/")
+  tab.resize(700, 500)
+  tab.set_frame_rate(4)
+  tab.click("Start night {night.number()}")
   tab
 }
 

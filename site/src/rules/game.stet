@@ -99,6 +99,13 @@ pub fn Game.advance(edit self, wish: Vector?, edit happenings: List<Happening>) 
     old @stage == :racing and to_go(self) == 0
   }
 
+  // The player's place is one behind each rival that's home already, and an ending is final.
+  claim if @stage is :over(:home(position)) and old @stage == :racing {
+    @race is some(race) and position == 1 + race.rivals.count(rival => rival.to_go <= 0)
+  }
+
+  claim if old @stage is :over(_) { @stage == old @stage and @bloom == old @bloom }
+
   @stage_ticks += 1
   @house.advance(edit happenings)
   match @stage {

@@ -8,6 +8,11 @@ pub data Tally { fainted: Int, longest_chain: Int, position: Int, seconds_spare:
 
 // A night only counts if the player gets home.
 pub fn tally_of(game: Game) -> Tally? {
+  claim (result is not none) == (game.stage is :over(:home(_)))
+  claim if result is some(tally) {
+    game.stage == :over(:home(tally.position)) and tally.fainted == game.house.crowd.fallen.size
+  }
+
   :over(:home(position)) = game.stage else return none
 
   // A reprieve is there to get a late stink home, and earns it nothing.
@@ -37,6 +42,17 @@ table prize_for(position: Int) -> Int {
   else => 100
 }
 
+// Doing better in one way, and no worse in any other, always scores more. No count comes anywhere
+// near a million.
+pub proof fn better_scores_more(better: Tally, worse: Tally) {
+  require 1 <= better.position <= worse.position <= 5
+  require 0 <= worse.fainted <= better.fainted <= 1_000_000
+  require 0 <= worse.longest_chain <= better.longest_chain <= 1_000_000
+  require 0 <= worse.seconds_spare <= better.seconds_spare <= 1_000_000
+  require better != worse
+  claim better.score() > worse.score()
+}
+
 // A score, and the three rosettes.
 pub data Honors {
   score: Int = 0,
@@ -48,6 +64,9 @@ pub data Honors {
 pub Honors is Json
 
 pub fn Tally.honors(self, night: Night) -> Honors {
+  claim result.got_home and result.score == @score()
+  claim result.won == (@position == 1) and result.met_quota == (@fainted >= night.quota)
+
   Honors {
     score: @score(),
     got_home: true,

@@ -3,6 +3,13 @@ import ./vector { xy }
 
 expect Tally { fainted: 7, longest_chain: 3, position: 2, seconds_spare: 11 }.score() == 1970
 
+test "each place has its prize, and only the winner comes first" {
+  (position, prize, won) =
+    each((1, 1500, true), (2, 900, false), (3, 500, false), (4, 250, false), (5, 100, false))
+  expect Tally { fainted: 0, longest_chain: 0, position, seconds_spare: 0 }.honors(:first)
+    == Honors { score: prize, got_home: true, won }
+}
+
 test "a night that isn't over has no score" { expect tally_of(Game(:first)) is none }
 
 test "seconds that were only lent are worth nothing" {
