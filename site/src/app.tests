@@ -1,5 +1,5 @@
 import test_tabs { css, open_blank_tab, open_tab, role, wait }
-import ./playing { gauges, number_in, player_place, start_first_night }
+import ./playing { gauges, number_in, player_place, start_first_night, start_later_night }
 
 with test_tabs
 
@@ -95,6 +95,20 @@ test "a restart gives a fresh lump and stands everyone up" {
   expect tab.count(css(".fallen")) == 1
   tab.press("r")
   expect gauges(tab) == ["55 s", "96 cm", "0 goal 10"] and tab.count(css(".standing")) == 18
+}
+
+test "a restart stays on a later night, and an earlier one can be chosen again" {
+  set_time_limit(120s)
+  tab = start_later_night(:third)
+  tab.press("r")
+  expect tab.is_visible("Night 3: Some Fresh Air") and tab.count(css(".standing")) == 30
+  tab.press("p")
+  tab.click("Restart")
+  expect tab.is_visible("Night 3: Some Fresh Air")
+  tab.click("Pause")
+  tab.click("All nights")
+  tab.click(css(".night:nth-child(2)"))
+  expect tab.is_visible("Night 2: Word Gets Round") and tab.count(css(".standing")) == 24
 }
 
 test "it fits a phone" {

@@ -5,7 +5,6 @@ import ./controls
 import ./rules/game { Game }
 import ./rules/happening { Happening }
 import ./rules/night { Night }
-import ./rules/score { tally_of }
 import ./rules/ticks { tick_seconds, ticks_per_second }
 import ./rules/vector { Vector, xy }
 import ./saved
@@ -111,5 +110,5 @@ fn notice(take happening: Happening) {
 
 fn enter_stage() {
   sound.play_stage(@game.stage)
-  if tally_of(@game) is some(tally) { saved.record(@game.night, tally.honors(@game.night)) }
+  if @game.stage is :over(:home(_)) { saved.record(@game) }
 }

@@ -1,12 +1,12 @@
 // What the browser keeps between visits.
 import storage
-import ./rules/night { Night }
-import ./rules/score { Album, Honors }
+import ./rules/game { Game }
+import ./rules/score { Album }
 
 live album_slot = storage.slot("album", Album {})
 pub live album = @album_slot.value
 
-pub fn record(night: Night, honors: Honors) { @album_slot.change(it => it.add(night, honors)) }
+pub fn record(game: Game) { @album_slot.change(it => it.record(game)) }
 
 live muted_slot = storage.slot("muted", false)
 pub live is_muted = @muted_slot.value

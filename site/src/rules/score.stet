@@ -81,7 +81,39 @@ pub Album is Json
 
 pub fn Album.best(self, night: Night) -> Honors { @nights.get(night.name) else Honors {} }
 
-pub fn Album.add(edit self, night: Night, honors: Honors) {
+// Enters a night's result, if it has one. It takes the whole game, so that a result can't be filed
+// under another night.
+pub fn Album.record(edit self, game: Game) {
+  spec before = old @best(game.night)
+  claim if tally_of(game) is some(tally) {
+    after = @best(game.night)
+    after.got_home
+      and after.score == max(before.score, tally.score())
+      and after.won == (before.won or game.stage == :over(:home(1)))
+      and after.met_quota == (before.met_quota or game.house.crowd.fallen.size >= game.night.quota)
+  } else {
+    identical(self, old self)
+  }
+
+  claim every other: Night {
+    other == game.night or @best(other) == (old self).best(other)
+  }
+
+  // Getting home opens the next night, and no night is ever shut again.
+  claim if game.stage is :over(:home(_)) and old @is_open(game.night) {
+    every night: Night {
+      if night.number() == game.night.number() + 1 { @is_open(night) }
+    }
+  }
+
+  claim every night: Night {
+    if (old self).is_open(night) { @is_open(night) }
+  }
+
+  if tally_of(game) is some(tally) { @add(game.night, tally.honors(game.night)) }
+}
+
+fn Album.add(edit self, night: Night, honors: Honors) {
   spec before = old @best(night)
   claim @best(night).score == max(before.score, honors.score)
   claim @best(night).got_home == (before.got_home or honors.got_home)
@@ -103,4 +135,10 @@ pub fn Album.latest_night(self) -> Night {
   Night.all.first_where(night => not @best(night).got_home) else :sixth
 }
 
-pub fn Album.is_open(self, night: Night) -> Bool { night.number() <= @latest_night().number() }
+pub fn Album.is_open(self, night: Night) -> Bool {
+  claim result == every earlier: Night {
+    if earlier.number() < night.number() { @best(earlier).got_home }
+  }
+
+  night.number() <= @latest_night().number()
+}

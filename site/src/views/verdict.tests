@@ -1,5 +1,6 @@
 import test_tabs { BrowserTab, becomes_true, css, role, wait }
-import ../playing { gauges, player_place, start_first_night }
+import ../playing { gauges, player_place, start_first_night, start_later_night }
+import ../rules/night { Night }
 
 with test_tabs
 
@@ -91,4 +92,50 @@ test "a night that's lost opens nothing, and can be tried again" {
   expect tab.texts(css("dialog button")) == ["Try again", "All nights"]
   tab.press("enter")
   expect gauges(tab) == ["55 s", "96 cm", "0 goal 10"] and tab.stored(:local, "album") is none
+}
+
+// Goes straight out and trots home, and returns the score that the verdict shows.
+fn stroll_through(tab: BrowserTab) -> Text {
+  tab.key_down("right")
+  wait(20s)
+  expect becomes_true(40s, () => tab.is_visible("You’re a beetle! 1"))
+  tab.key_up("right")
+  wait(20s)
+  await_verdict(tab)
+  tab.texts(css(".tally dd"))[4]
+}
+
+test "a later night's result is kept under that night, and opens just the next" {
+  set_time_limit(400s)
+  night = each(Night.second, :third, :fourth, :fifth, :sixth)
+  tab = start_later_night(night)
+  score = stroll_through(tab)
+  expect tab.is_visible("Next night") == (night != :sixth)
+  tab.click("Try again")
+  expect tab.is_visible("Night {night.number()}: {night.title}")
+  tab.reload()
+
+  var open = Night.all[..Int(night)].map(it => "{it.number()}. {it.title} 1,000")
+  open.push("{night.number()}. {night.title} {score}")
+  if night.next() is some(next) { open.push("{next.number()}. {next.title}") }
+  expect tab.texts(css(".night:enabled")) == open
+}
+
+test "a worse result doesn't spoil the bests that another tab has saved meanwhile" {
+  set_time_limit(180s)
+  tab = start_later_night(:second)
+  best = `{"score":9000,"got_home":true,"won":true,"met_quota":true}`
+  bests = ["first", "second", "third"].map(name => "\"{name}\":{best}")
+  tab.store(:local, "album", `{"nights":{` + bests.join(",") + "}}", is_heard: false)
+  score = stroll_through(tab)
+  expect tab.texts(css(".tally div"))[4] == "Score best 9,000 {score}"
+  expect tab.texts(css(".prizes li")) == ["Get home", "Come first (missed)", "Floor 15 (missed)"]
+  tab.reload()
+  expect tab.texts(css(".night:enabled")) == [
+    "1. Members’ Preview 9,000",
+    "2. Word Gets Round 9,000",
+    "3. Some Fresh Air 9,000",
+    "4. Mr Mulch Has a Cold",
+  ]
+  expect tab.count(role(:img, "3 of 3 rosettes")) == 3
 }
