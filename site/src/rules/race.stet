@@ -14,16 +14,26 @@ const boots_radius = 48.0
 
 pub data Race { player: Beetle, rivals: List<Beetle> }
 
-// The player starts at the very end of the trail, and the slowest rival starts in front. The rivals
-// get hungrier each night.
+// The player starts at the very end of the trail, and the slowest rival starts in front.
 pub fn Race.new(trail: Trail, night: Night) -> Race {
-  hunger = 0.83 + 0.017 * F64(Int(night))
+  claim result.player.breed == :you and result.rivals.size == 4
+
   rivals = Breed.all.filter(breed => breed != :you).map(breed => {
     rival = Beetle(breed, trail, lead: 6 * Int(breed), lane: favorite_lane(breed, trail))
-    Beetle { ..rival, pace: breed.pace * hunger }
+    Beetle { ..rival, pace: breed.pace * hunger(night) }
   })
 
   Race { player: Beetle(:you, trail), rivals }
+}
+
+// The share of its breed's pace that a rival runs at.
+fn hunger(night: Night) -> F64 { 0.83 + 0.017 * F64(Int(night)) }
+
+// The rivals get hungrier each night.
+claim every early: Night {
+  every late: Night {
+    if early.number() < late.number() { 0.0 < hunger(early) < hunger(late) < 1.0 }
+  }
 }
 
 // The player's position, from 1. A rival that's already home stays ahead.

@@ -114,6 +114,32 @@ test "the player starts last, and moves up for each rival that's passed" {
   expect race.position() == 2
 }
 
+// The tick on which each rival gets home along a clear road.
+fn rivals_times(night: Night) -> List<Int> {
+  trail = straight()
+  var house = tidy_house(), race = Race(trail, night), happenings = List<Happening>()
+  var times = List.filled(race.rivals.size, 0)
+  while race.rivals.any(rival => not rival.is_home()) {
+    for i, rival in race.rivals {
+      if not rival.is_home() { times[i] += 1 }
+    }
+
+    race.move_rivals(trail, edit house, edit happenings)
+  }
+
+  times
+}
+
+test "on the same road, every rival is home sooner than it was the night before" {
+  night = each(1..6)
+  (before, now) = (rivals_times(Night.all[night - 1]), rivals_times(Night.all[night]))
+  for rival in 0..4 { expect now[rival] < before[rival] }
+}
+
+test "on a clear road, a dash beats every rival and a trot beats none" {
+  expect rivals_times(each(Night.all)).all(ticks => clear_run() < ticks < 1067)
+}
+
 test "beetles that are side by side push each other apart" {
   var left = Beetle(:you, straight(), lane: -5.0), right = Beetle(:sexton, straight(), lane: 5.0)
   jostle(edit left, edit right)
