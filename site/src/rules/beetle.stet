@@ -5,7 +5,7 @@
 // hairs, and every tick takes some off it, which is what lets us prove that the course can be
 // finished.
 import ./ticks { tick_seconds, ticks_per_second }
-import ./trail { Trail, step_cm, step_length }
+import ./trail { Trail, leads_to, step_cm, step_length }
 import ./vector { Vector, toward, turn_between, turned }
 
 pub const hairs_per_cm = 100
@@ -60,6 +60,15 @@ pub fn Beetle.distance(self) -> F64 { F64(@to_go) / F64(hairs_per_cm) }
 pub fn Beetle.is_on_its_feet(self) -> Bool { @flight == 0 and @tumble == 0 and not @is_home() }
 
 pub fn Beetle.place(self, trail: Trail) -> Vector {
+  // It's on the trail at the distance that it has left to go, and its lane to one side.
+  spec distance = F64(@to_go) / 100.0
+  claim if trail.lump.steps <= 1_000_000 {
+    any middle: Vector {
+      leads_to(trail, distance, middle)
+        and identical(result, middle + trail.homeward_at(distance).sideways() * @lane)
+    }
+  }
+
   trail.point_at(@distance()) + trail.homeward_at(@distance()).sideways() * @lane
 }
 
@@ -71,6 +80,11 @@ pub fn Beetle.run(edit self, trail: Trail, wish: Vector?, wind: Vector) {
   claim 0 <= @to_go <= max(old @to_go - crawl, 0)
   claim if wish is none and old @tumble == 0 {
     @tumble == 0 and @to_go <= max(old @to_go - trot, 0)
+  }
+
+  // A dashing beetle falls off just when it's more than 15 cm over the edge of the lump's road.
+  claim if wish is not none and old @tumble == 0 and old @flight == 0 {
+    (@tumble > 0) == (@lane.abs() > trail.lump.width() / 2.0 + 15.0)
   }
 
   if @tumble > 0 {

@@ -1,4 +1,5 @@
 import math { tau }
+import random
 import ./players { careful, come_home, go_out, greedy, hands_off, hold, played, straight }
 import ./vector { toward, xy }
 
@@ -32,6 +33,52 @@ test "any scribble that reaches the beetles is kept, and can be trotted home" (
   expect game.stage is :over(:home(_))
   expect game.trail.points == route and game.house.crowd.fallen == fallen
   expect fallen.all(body => route.has(body.belly))
+}
+
+// Measures along the points as a tape would, with no help from Trail.
+fn measured_along(points: [Vector], centimeters: F64) -> Vector {
+  var left = centimeters
+  for i in 1..points.size {
+    gap = points[i - 1].distance_to(points[i])
+    if left <= gap {
+      return points[i - 1] + (points[i] - points[i - 1]) * (left / gap)
+    }
+
+    left -= gap
+  }
+
+  points[points.size - 1]
+}
+
+test "every beetle retraces where the stink was seen, however wildly both are steered" (
+  night: Night,
+  seed: u32,
+) {
+  set_time_limit(120s)
+  var game = Game(night), luck = random.new(seed), seen = List<Vector>()
+  while game.stage is :opening | :seeping {
+    hold(edit game, toward(3.5 * (luck.float() - 0.5)), 60)
+    if game.stage == :seeping { seen.push(game.place()) }
+  }
+
+  expect game.stage == :hatching
+  route = copy game.trail.points
+  for i in 1..route.size { expect route[i - 1].distance_to(route[i]).is_near(8.0, 1e-9) }
+  expect seen.all(place => route.any(point => point.distance_to(place) <= 4.001))
+  expect game.place().distance_to(game.trail.tip()) < 1e-9
+
+  while game.stage is not :over(_) {
+    wish = if luck.below(4) == 0 { some(toward(luck.float() * tau)) } else { careful(game) }
+    hold(edit game, wish, 30)
+    race = game.race else panic("the race has begun")
+    for runner in [race.player] + race.rivals {
+      middle = measured_along(route, F64(runner.to_go) / 100.0)
+      expect runner.place(game.trail).distance_to(middle).is_near(runner.lane.abs(), 1e-6)
+
+      // One that flies off the edge and rolls on its back still stays beside the road.
+      expect runner.lane.abs() < game.trail.lump.width() / 2.0 + 60.0
+    }
+  }
 }
 
 test "greed makes the road longer and thinner" {

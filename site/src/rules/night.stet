@@ -1,5 +1,5 @@
 // The six nights of the bloom.
-import ./lump { Lump, crumbs_per_cm }
+import ./lump { Lump, crumbs_per_cm, thinnest }
 import ./trail { step_cm }
 
 // `hall` is the distance from the flower to the beetles in centimeters, `seconds` is how long the
@@ -34,6 +34,9 @@ pub const widest = 96
 
 // The whole queue would pinch off a third of the lump.
 pub fn Night.lump(self) -> Lump {
+  // No trail can be longer than the million steps that the claims about places allow for.
+  claim result.whole <= 1_000_000 * thinnest
+
   whole = @hall / step_cm * widest * crumbs_per_cm
   Lump(whole, whole / (3 * @visitors))
 }

@@ -33,3 +33,11 @@ pub fn turned(from: F64, to: F64, at_most: F64) -> F64 {
 
 expect turn_between(3.0, -3.0).is_near(tau - 6.0, 1e-9)
 expect turned(0.0, -2.0, 0.5) == -0.5
+
+test "every heading's direction is one long, and points that way" (hundredths: i16) {
+  heading = F64(hundredths) / 100.0
+  expect toward(heading).length().is_near(1.0, 1e-12)
+  expect turn_between(heading, toward(heading).angle()).is_near(0.0, 1e-9)
+}
+
+expect xy(1, 2).distance_to(xy(4, -2)) == 5.0
