@@ -29,9 +29,16 @@ pub type Game {
   // The ticks that were added to those when the race began.
   pub readonly reprieve: Int = 0,
 }
+  // Once the beetles are found, there's a race.
+  claim if @stage is :hatching | :racing | :over(:home(_)) { @race is not none }
+  // Everyone who faints lies on the trail.
+  claim every body in @house.crowd.fallen {
+    any point in @trail.points { identical(point, body.belly) }
+  }
 
 pub fn Game.new(night: Night) -> Game {
   claim result.night == night and identical(result.house, Glasshouse(night))
+  claim result.trail.lump == night.lump() and result.stage == :opening
 
   bloom = night.seconds * ticks_per_second
   Game { night, house: Glasshouse(night), trail: Trail(night.lump()), bloom }
@@ -106,6 +113,31 @@ pub fn Game.advance(edit self, wish: Vector?, edit happenings: List<Happening>) 
 
   claim if old @stage is :over(_) { @stage == old @stage and @bloom == old @bloom }
 
+  // The flower takes two seconds to open, and the countdown three to start the race.
+  claim @stage_ticks == (if @stage == old @stage { old @stage_ticks + 1 } else { 0 })
+  claim if old @stage == :opening {
+    @stage == (if old @stage_ticks + 1 < 2 * ticks_per_second { :opening } else { :seeping })
+  }
+
+  claim if old @stage == :hatching {
+    @stage == (if old @stage_ticks + 1 < 3 * ticks_per_second { :hatching } else { :racing })
+  }
+
+  // The bloom's own time runs only while the player can steer, and a reprieve is kept apart from
+  // it.
+  claim @bloom - @reprieve
+    == old @bloom - old @reprieve - (if old @stage is :seeping | :racing { 1 } else { 0 })
+
+  // A night is only lost when the time or the lump has run out, and the beetles are at the far end.
+  claim if @stage != old @stage {
+    match @stage {
+      :over(:collapsed) => @bloom <= 0
+      :over(:snapped) => @trail.lump.steps_left() <= 0
+      :hatching => @trail.tip().x >= @house.garden.length
+      else => true
+    }
+  }
+
   @stage_ticks += 1
   @house.advance(edit happenings)
   match @stage {
@@ -121,6 +153,8 @@ pub fn Game.advance(edit self, wish: Vector?, edit happenings: List<Happening>) 
 }
 
 fn Game.begin(edit self, stage: Stage) {
+  proved require if stage is :hatching | :racing | :over(:home(_)) { @race is not none }
+
   @stage = stage
   @stage_ticks = 0
 }
@@ -137,13 +171,16 @@ fn Game.seep(edit self, wish: Vector?, edit happenings: List<Happening>) {
 // With beetles on the way, a flagging bloom holds on for as long as it takes to trot home.
 fn Game.hatch(edit self) {
   race = Race(@trail, @night)
-  @reprieve = max(race.player.to_go / trot + ticks_per_second - @bloom, 0)
-  @bloom += @reprieve
+  shortfall = max(race.player.to_go / trot + ticks_per_second - @bloom, 0)
+  @reprieve += shortfall
+  @bloom += shortfall
   @race = race
   @begin(:hatching)
 }
 
 fn Game.run_race(edit self, wish: Vector?, edit happenings: List<Happening>) {
+  proved require @race is not none
+
   edit race = @race else panic("a race is set up before it's run")
   @bloom -= 1
 

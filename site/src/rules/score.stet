@@ -13,6 +13,12 @@ pub fn tally_of(game: Game) -> Tally? {
     game.stage == :over(:home(tally.position)) and tally.fainted == game.house.crowd.fallen.size
   }
 
+  claim if result is some(tally) {
+    (tally.seconds_spare - 1) * ticks_per_second
+      < max(game.bloom - game.reprieve, 0)
+      <= tally.seconds_spare * ticks_per_second
+  }
+
   :over(:home(position)) = game.stage else return none
 
   // A reprieve is there to get a late stink home, and earns it nothing.
