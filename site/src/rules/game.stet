@@ -78,6 +78,10 @@ pub fn Game.advance(edit self, wish: Vector?, edit happenings: List<Happening>) 
   claim every i, body in old @house.crowd.fallen { identical(@house.crowd.fallen[i], body) }
   claim @house.crowd.size() == old @house.crowd.size()
 
+  // Each faint drops one hat, and no hat or pram is ever tidied away.
+  claim @house.props.size - old @house.props.size
+    == @house.crowd.fallen.size - old @house.crowd.fallen.size
+
   // It's the same night throughout, with the same fans and the same gardener.
   claim @night == old @night and identical(@house.garden, old @house.garden)
   claim identical(@house.gardener, old @house.gardener)

@@ -30,3 +30,36 @@ test "a sneeze blows away from his nose for half a second, and carries three met
   expect house.wind_at(gardener.nose(tick) + xy(290, 0)) == xy(gust, 0)
   expect house.wind_at(gardener.nose(tick) + xy(310, 0)) == xy(0, 0)
 }
+
+test "each nanny has a pram parked beside her" {
+  night = each(Night.all)
+  house = Glasshouse(night)
+  expect house.props.size == night.prams
+  for nanny in house.crowd.standing.filter(visitor => visitor.who == :nanny) {
+    expect house.props.any(
+      it => it.kind == :pram(nanny.ticket) and it.place.distance_to(nanny.place) < 100.0
+    )
+  }
+}
+
+// How many of those who are standing move in the next five seconds.
+fn number_moved(take house: Glasshouse) -> Int {
+  places = house.crowd.standing.map(visitor => visitor.place)
+  var happenings = List<Happening>()
+  for _ in 0..5 * 120 { house.advance(edit happenings) }
+  house.crowd.standing.count(visitor => not places.has(visitor.place))
+}
+
+test "the queue stands still until someone faints, and then all of it buckles" {
+  night = each(Night.all)
+  var house = Glasshouse(night)
+  expect number_moved(house) == 0
+  _ = house.crowd.faint(0, xy(600, 0), xy(1, 0), 0)
+  expect number_moved(house) == night.visitors - 1
+}
+
+test "a runaway pram barges through the queue" {
+  var house = Glasshouse(:first)
+  house.props[0].velocity = xy(250, 0)
+  expect number_moved(house) > 0
+}

@@ -17,10 +17,12 @@ pub table Night | title: Str | hall: Int | visitors: Int | quota: Int | prams: I
 pub fn Night.number(self) -> Int { Int(self) + 1 }
 pub fn Night.next(self) -> Night? { Night.all.get(Int(self) + 1) }
 
-// Each night's queue is longer than any before it.
+// Each night's queue is longer than any before it, and so are its hall and its quota.
 claim every early: Night {
   every late: Night {
-    if early.number() < late.number() { early.visitors < late.visitors }
+    if early.number() < late.number() {
+      early.visitors < late.visitors and early.hall < late.hall and early.quota < late.quota
+    }
   }
 }
 
@@ -36,6 +38,9 @@ pub const widest = 96
 pub fn Night.lump(self) -> Lump {
   // No trail can be longer than the million steps that the claims about places allow for.
   claim result.whole <= 1_000_000 * thinnest
+
+  // Whichever the night, its whole queue takes a third, to within a crumb for each nose.
+  claim 0 <= result.whole / 3 - result.pinch_size * @visitors < @visitors
 
   whole = @hall / step_cm * widest * crumbs_per_cm
   Lump(whole, whole / (3 * @visitors))

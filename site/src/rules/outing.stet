@@ -2,6 +2,7 @@
 import ./clutter { drop_belongings }
 import ./glasshouse { Glasshouse }
 import ./happening { Happening }
+import ./lump { thinnest }
 import ./stink { Stink }
 import ./ticks { ticks_per_second }
 import ./trail { Trail, step_length }
@@ -40,6 +41,19 @@ fn Outing.graze(
   edit house: Glasshouse,
   edit happenings: List<Happening>,
 ) {
+  // Someone faints just when a nose is in reach and there's a pinch to spare, whoever's it is.
+  spec tip = old trail.tip()
+  spec lump = old trail.lump
+  spec down = old house.crowd.fallen.size
+  claim (house.crowd.fallen.size > down)
+    == (lump.whole - lump.pinched - lump.pinch_size >= lump.steps * thinnest
+      and any visitor in old house.crowd.standing { visitor.nose().distance_to(tip) < 60.0 })
+
+  // It's that nose's owner who faints, and the stink gets its burst of speed.
+  claim if house.crowd.fallen.size > down {
+    house.crowd.fallen[down].visitor.nose().distance_to(tip) < 60.0 and @stink.burst == 1.0
+  }
+
   index = house.crowd.nose_near(trail.tip()) else return
 
   // A stink with no pinch to spare is too faint to notice.

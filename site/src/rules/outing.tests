@@ -24,6 +24,12 @@ fn hall_with(people: [Who], crumbs: Int = 48_000_000) -> Run {
   Run { trail: Trail(Lump(crumbs, 1_000_000)), house }
 }
 
+fn Run.move_visitor(edit self, ticket: Int, shift: Vector) {
+  var queue = copy @house.crowd.standing
+  queue[ticket].place += shift
+  @house.crowd = Crowd(queue)
+}
+
 fn Run.drift(edit self, seconds: Int, wish: Vector? = Vector { x: 1.0 }) -> Progress {
   for _ in 0..seconds * ticks_per_second {
     @house.advance(edit @happenings)
@@ -59,6 +65,33 @@ test "a pram stays put until its nanny faints" {
   _ = run.drift(5)
   expect run.house.props[0].rolled > 600.0
   expect run.happenings.count(it => it is :pram_loose(_)) == 1
+}
+
+test "a nanny lets go of her own pram, and no other" {
+  var run = hall_with([:nanny, :nanny])
+  run.move_visitor(0, xy(0, 250))
+  _ = run.drift(3)
+  expect run.house.props[..2].map(pram => pram.is_rolling()) == [false, true]
+}
+
+test "a chain is broken by a gap in the queue, and the longest is remembered" {
+  var run = hall_with(List.filled(5, Who.vicar))
+
+  // A burst covers 4 m in the 1.6 seconds that are allowed. These gaps are 2, 3.8, 4.2 and 2 m.
+  run.move_visitor(2, xy(180, 0))
+  run.move_visitor(3, xy(400, 0))
+  run.move_visitor(4, xy(400, 0))
+  _ = run.drift(10)
+  chains =
+    run.happenings.filter_map(it => if it is :fainted(_, chain) { some(chain) } else { none })
+  expect chains == [1, 2, 3, 1, 2] and run.outing.longest_chain == 3
+}
+
+test "the stink elbows aside someone whose nose it misses" {
+  var run = hall_with([])
+  run.house.crowd = Crowd([Visitor { ticket: 0, who: :vicar, place: xy(300, 20) }])
+  _ = run.drift(3)
+  expect run.house.crowd.standing[0].place.y < 0.0
 }
 
 test "a lump that's too small for the hall goes unnoticed, and snaps" {

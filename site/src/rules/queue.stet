@@ -33,4 +33,7 @@ test "each night has the visitors and the nannies that it promises" {
   queue = line_up(night, Garden(night))
   expect queue.size == night.visitors
   expect queue.count(visitor => visitor.who == :nanny) == night.prams
+  expect queue.all(
+    it => 400.0 < it.nose().x < F64(night.hall) - 400.0 and it.nose().y.abs() < 330.0
+  )
 }

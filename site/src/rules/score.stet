@@ -10,7 +10,9 @@ pub data Tally { fainted: Int, longest_chain: Int, position: Int, seconds_spare:
 pub fn tally_of(game: Game) -> Tally? {
   claim (result is not none) == (game.stage is :over(:home(_)))
   claim if result is some(tally) {
-    game.stage == :over(:home(tally.position)) and tally.fainted == game.house.crowd.fallen.size
+    game.stage == :over(:home(tally.position))
+      and tally.fainted == game.house.crowd.fallen.size
+      and tally.longest_chain == game.outing.longest_chain
   }
 
   claim if result is some(tally) {
