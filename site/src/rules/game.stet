@@ -110,6 +110,19 @@ pub fn Game.advance(edit self, wish: Vector?, edit happenings: List<Happening>) 
     old @stage == :racing and to_go(self) == 0
   }
 
+  // The rivals are tonight's, and they keep running for as long as the player does.
+  claim if old @stage == :seeping and @stage == :hatching {
+    @race is some(race) and identical(race, Race(@trail, @night))
+  }
+
+  claim if old @stage == :racing
+      and @stage == :racing
+      and old @race is some(before)
+      and @race is some(race) {
+    race.rivals.size == before.rivals.size
+      and every i, rival in before.rivals { race.rivals[i].to_go <= max(rival.to_go - crawl, 0) }
+  }
+
   // The player's place is one behind each rival that's home already, and an ending is final.
   claim if @stage is :over(:home(position)) and old @stage == :racing {
     @race is some(race) and position == 1 + race.rivals.count(rival => rival.to_go <= 0)

@@ -60,6 +60,10 @@ pub fn Race.move_rivals(
   claim @player.to_go == old @player.to_go and @player.tumble == old @player.tumble
   claim identical(house.crowd, old house.crowd)
 
+  // No rival is ever stuck either.
+  claim @rivals.size == old @rivals.size
+  claim every i, rival in old @rivals { @rivals[i].to_go <= max(rival.to_go - crawl, 0) }
+
   for edit rival in @rivals {
     if rival.is_home() { continue }
     scuttle(edit rival, trail, edit house, rival_wish(rival, trail), edit happenings)

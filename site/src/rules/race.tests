@@ -84,6 +84,13 @@ test "a hat or a pram in the road costs time, and is kicked away" {
   expect house.props[0].is_rolling()
 }
 
+test "a pram costs more time than a hat" {
+  var hat = tidy_house(), pram = tidy_house()
+  hat.props = [Prop { kind: :hat(:vicar), place: xy(800, 5) }]
+  pram.props = [Prop { kind: :pram(3), place: xy(800, 5) }]
+  expect dash_through(edit pram).0 > dash_through(edit hat).0
+}
+
 test "the gardener's boots cost time too" {
   var house = tidy_house()
   house.gardener = Gardener { beat: 800.0 }
@@ -144,4 +151,20 @@ test "beetles that are side by side push each other apart" {
   var left = Beetle(:you, straight(), lane: -5.0), right = Beetle(:sexton, straight(), lane: 5.0)
   jostle(edit left, edit right)
   expect left.lane < -5.0 and right.lane > 5.0
+}
+
+test "in a race, a rival shoulders the player and the other rivals" {
+  trail = straight()
+  var house = tidy_house(), happenings = List<Happening>()
+  var race = Race {
+    player: Beetle(:you, trail, lane: -5.0),
+    rivals: [
+      Beetle(:sexton, trail, lane: 5.0),
+      Beetle(:mortimer, trail, lead: 50, lane: -5.0),
+      Beetle(:rancida, trail, lead: 50, lane: 5.0),
+    ],
+  }
+
+  race.move_rivals(trail, edit house, edit happenings)
+  expect race.player.lane < -5.5 and race.rivals.all(rival => rival.lane.abs() > 5.5)
 }
