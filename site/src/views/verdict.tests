@@ -110,6 +110,8 @@ test "a later night's result is kept under that night, and opens just the next" 
   night = each(Night.second, :third, :fourth, :fifth, :sixth)
   tab = start_later_night(night)
   score = stroll_through(tab)
+  expect tab.texts(css(".prizes li"))
+    == ["Get home", "Come first (missed)", "Floor {night.quota} (missed)"]
   expect tab.is_visible("Next night") == (night != :sixth)
   tab.click("Try again")
   expect tab.is_visible("Night {night.number()}: {night.title}")

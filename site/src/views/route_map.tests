@@ -1,0 +1,41 @@
+import test_tabs { BrowserTab, becomes_true, css, wait }
+import ../playing { number_in, player_place, start_later_night }
+import ../rules/vector { Vector, xy }
+
+with test_tabs
+
+fn mapped_route(tab: BrowserTab) -> List<Vector> {
+  points = tab.attribute(css("polyline"), "points") else panic("the map has no line")
+  points.split(' ').list().map(point => {
+    numbers = point.split(',').list().filter_map(number => number.to_float())
+    xy(numbers[0], numbers[1])
+  })
+}
+
+test "the map keeps every swerve, and the rivals line up ahead of the player on it" {
+  set_time_limit(180s)
+  tab = start_later_night(:second)
+  tab.key_down("right")
+  wait(3s)
+  var corners = List<Vector>()
+  for key in ["up", "down", "down", "up"] {
+    tab.key_down(key)
+    wait(1500ms)
+    corners.push(player_place(tab))
+    tab.key_up(key)
+  }
+
+  expect corners[0].y < -100.0 and corners[2].y > 100.0
+  expect becomes_true(40s, () => tab.is_visible("You’re a beetle! 1"))
+
+  // The map has a point every 32 cm.
+  route = mapped_route(tab)
+  expect corners.all(corner => route.any(point => point.distance_to(corner) < 18.0))
+  expect route.last() == player_place(tab) and tab.count(css(".rival")) == 4
+  for nth in 1..=4 {
+    selector = ":nth-child({nth} of .rival)"
+    rival = xy(number_in(tab, selector, "cx"), number_in(tab, selector, "cy"))
+    expect rival.x < player_place(tab).x - 40.0
+    expect route.any(point => point.distance_to(rival) < 30.0)
+  }
+}
