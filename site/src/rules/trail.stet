@@ -60,7 +60,6 @@ pub fn Trail.point_at(self, distance: F64) -> Vector {
   steps = (distance / step_length).clamp(0.0, F64(@lump.steps))
   step = steps.floor().to_int_clamped(0, @lump.steps - 1)
   prove if not distance.is_nan() and @lump.steps <= 1_000_000 { 0.0 <= steps <= F64(@lump.steps) }
-  prove if not distance.is_nan() and @lump.steps <= 1_000_000 { F64(step) <= steps }
   prove if not distance.is_nan() and @lump.steps <= 1_000_000 {
     0.0 <= steps - F64(step) <= 1.000001
   }
