@@ -12,3 +12,14 @@ test "a stink is warned while it can still reach the beetles" {
   go_out(edit game, _ => xy(1, 0))
   expect game.stage == :hatching and headline(game) == "You’re a beetle! 3"
 }
+
+test "a stink that turns back from the far end snaps at the 24 cm that it was warned of" {
+  var game = Game(:first)
+  while game.place().x < 3500.0 { hold(edit game, greedy(game), 15) }
+  while game.stage == :seeping {
+    expect road_width(game) >= 24
+    hold(edit game, xy(250, 0) - game.place(), 15)
+  }
+
+  expect game.stage == :over(:snapped) and road_width(game) == 24
+}
