@@ -59,6 +59,11 @@ spec fn can_trot_home(game: Game) -> Bool {
     and race.player.to_go < trot * game.bloom
 }
 
+// A straight line from the trail's tip would get to the far end before the lump ran out.
+spec fn can_reach_beetles(game: Game) -> Bool {
+  F64(game.trail.lump.steps_left()) * 8.0 >= game.house.garden.length - game.trail.tip().x
+}
+
 spec fn to_go(game: Game) -> Int {
   if game.race is some(race) { race.player.to_go } else { 0 }
 }
@@ -154,6 +159,9 @@ pub fn Game.advance(edit self, wish: Vector?, edit happenings: List<Happening>) 
       else => true
     }
   }
+
+  // Nobody is left steering a stink that's too thin to stretch to the beetles.
+  claim if old @stage == :seeping and @stage == :seeping { can_reach_beetles(self) }
 
   @stage_ticks += 1
   @house.advance(edit happenings)

@@ -1,3 +1,4 @@
+import ../rules/night { Night }
 import ../rules/players { go_out, greedy, hold }
 import ../rules/vector { xy }
 
@@ -22,4 +23,22 @@ test "a stink that turns back from the far end snaps at the 24 cm that it was wa
   }
 
   expect game.stage == :over(:snapped) and road_width(game) == 24
+}
+
+test "wherever a stink turns back, it's never shown under 24 cm, and doesn't snap over that" (
+  night: Night,
+  turning_point: u8,
+) {
+  set_time_limit(120s)
+  var game = Game(night)
+  while game.place().x < F64(night.hall - 300 - 8 * Int(turning_point)) {
+    hold(edit game, greedy(game), 15)
+  }
+
+  while game.stage == :seeping {
+    expect road_width(game) >= 24
+    hold(edit game, xy(250, 0) - game.place(), 15)
+  }
+
+  if game.stage == :over(:snapped) { expect road_width(game) <= 24 }
 }
