@@ -150,11 +150,12 @@ pub fn Game.advance(edit self, wish: Vector?, edit happenings: List<Happening>) 
   claim @bloom - @reprieve
     == old @bloom - old @reprieve - (if old @stage is :seeping | :racing { 1 } else { 0 })
 
-  // A night is only lost when the time or the lump has run out, and the beetles are at the far end.
+  // A night is only lost when its time has run out or its lump won't last, and the beetles are at
+  // the far end.
   claim if @stage != old @stage {
     match @stage {
       :over(:collapsed) => @bloom <= 0
-      :over(:snapped) => @trail.lump.steps_left() <= 0
+      :over(:snapped) => @trail.lump.steps_left() <= 0 or not can_reach_beetles(self)
       :hatching => @trail.tip().x >= @house.garden.length
       else => true
     }

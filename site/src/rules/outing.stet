@@ -32,7 +32,11 @@ pub fn Outing.advance(
   if not @stink.squirt(edit trail, house.garden, way) { return :snapped }
   @graze(edit trail, edit house, edit happenings)
   house.crowd.barge(trail.tip(), 66.0)
-  if trail.tip().x >= house.garden.length { :found_beetles } else { :searching }
+  if trail.tip().x >= house.garden.length { return :found_beetles }
+
+  // It's shown as wide as it would be at the beetles, so it snaps as soon as they're out of reach.
+  reach = F64(trail.lump.steps_left()) * step_length
+  if reach >= house.garden.length - trail.tip().x { :searching } else { :snapped }
 }
 
 fn Outing.graze(

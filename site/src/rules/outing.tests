@@ -94,10 +94,18 @@ test "the stink elbows aside someone whose nose it misses" {
   expect run.house.crowd.standing[0].place.y < 0.0
 }
 
-test "a lump that's too small for the hall goes unnoticed, and snaps" {
+test "a lump that's just enough for the hall gets there, and one crumb less snaps at once" {
+  (crumbs, ending, length) =
+    each((12_000_000, Progress.found_beetles, 4000.0), (11_999_999, :snapped, 8.0))
+  var run = hall_with([], crumbs: crumbs)
+  expect run.drift(30) == ending and run.trail.length() == length
+}
+
+test "a stink with no pinch to spare goes unnoticed" {
   var run = hall_with([:vicar], crumbs: 1_200_000)
   expect width_in_prospect(run.trail, run.house) == 2.4
-  expect run.drift(30) == :snapped
+  run.house.garden.length = 400.0
+  expect run.drift(30) == :found_beetles
   expect run.trail.length() == 400.0 and run.house.crowd.fallen.is_empty()
 }
 
