@@ -44,3 +44,23 @@ test "a touch that's interrupted stops steering" {
   wait(4s)
   expect player_place(tab).x > 200.0 and player_place(tab).y == 0.0
 }
+
+test "a key that's held through a restart still steers" {
+  set_time_limit(120s)
+  tab = start_first_night()
+  tab.key_down("up")
+  tab.press("r")
+  wait(4s)
+  expect player_place(tab).y < -100.0
+}
+
+test "a second finger takes over when the first is lifted" {
+  set_time_limit(120s)
+  tab = start_first_night()
+  tab.finger_down(css("canvas"), 900.0, 120.0)
+  tab.finger_down(css("canvas"), 300.0, 300.0, finger: 2)
+  tab.finger_up()
+  tab.finger_move(css("canvas"), 300.0, 150.0, finger: 2)
+  wait(4s)
+  expect player_place(tab).y < -100.0
+}

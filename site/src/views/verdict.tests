@@ -74,6 +74,11 @@ test "a beetle dashes only while the button is down, and trots home by itself" {
   expect pace(tab).is_near(180.0, 3.0)
   tab.pointer_down()
   expect pace(tab) > 280.0
+
+  // A tap on a key doesn't let go of the button.
+  tab.press("left")
+  wait(1s)
+  expect pace(tab) > 280.0
   tab.point_at(css("canvas"), 690.0, 280.0)
   expect becomes_true(3s, () => tab.has_text(role(:status), "Over the edge!"))
   tab.pointer_up()
