@@ -1,4 +1,4 @@
-import test_tabs { css, wait }
+import test_tabs { BrowserTab, css, wait }
 import ./playing { player_place, start_first_night }
 
 with test_tabs
@@ -63,4 +63,56 @@ test "a second finger takes over when the first is lifted" {
   tab.finger_move(css("canvas"), 300.0, 150.0, finger: 2)
   wait(4s)
   expect player_place(tab).y < -100.0
+}
+
+// The keys for each way to break off and then play on.
+const interruptions: List<List<Text>> = [
+  ["r"],
+  ["p", "escape"],
+  ["p", "tab", "enter"],                  // Restart, on the pause card.
+  ["p", "tab", "tab", "enter", "enter"],  // All nights, and then Start.
+]
+
+fn is_steered_up(tab: BrowserTab) -> Bool {
+  wait(3s)
+  expect player_place(tab).x > 20.0
+  player_place(tab).y < 0.0
+}
+
+test "after any interruption a key steers just if it's down, whenever it went down or up" {
+  set_time_limit(240s)
+  keys = each(interruptions)
+  (moment, ends_down) = (each(0..keys.size), each(true, false))
+  tab = start_first_night()
+  tab.resize(700, 500)
+  if not ends_down { tab.key_down("up") }
+  for i, key in keys {
+    if i == moment {
+      if ends_down { tab.key_down("up") } else { tab.key_up("up") }
+    }
+
+    tab.press(key)
+  }
+
+  expect is_steered_up(tab) == ends_down
+}
+
+test "a finger that stays down through any interruption can go on dragging" {
+  set_time_limit(120s)
+  tab = start_first_night()
+  tab.resize(700, 500)
+  tab.finger_down(css("canvas"), 50.0, 400.0)
+  for key in each(interruptions) { tab.press(key) }
+  tab.finger_move(css("canvas"), 50.0, 250.0)
+  expect is_steered_up(tab)
+}
+
+test "leaving the tab lets go of every key, since the page won't hear it lifted" {
+  set_time_limit(120s)
+  tab = start_first_night()
+  tab.key_down("up")
+  tab.hide()
+  tab.show()
+  tab.press("enter")
+  expect not is_steered_up(tab)
 }

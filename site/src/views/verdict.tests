@@ -95,8 +95,15 @@ test "a night that's lost opens nothing, and can be tried again" {
   await_verdict(tab)
   expect tab.is_visible("The bloom collapsed.")
   expect tab.texts(css("dialog button")) == ["Try again", "All nights"]
+
+  // Keys that go down or up on the card count in the new night.
+  tab.key_up("left")
+  tab.key_down("up")
+  tab.key_down("right")
   tab.press("enter")
   expect gauges(tab) == ["55 s", "96 cm", "0 goal 10"] and tab.stored(:local, "album") is none
+  wait(4s)
+  expect player_place(tab).x > 250.0 and player_place(tab).y < -200.0
 }
 
 // Goes straight out and trots home, and returns the score that the verdict shows.
