@@ -20,11 +20,12 @@ const commands = [
 var listener = shortcuts.Listener()
 
 fn press_key(event: KeyEvent) {
+  controls.press_key(event)
   if not play.is_steerable { return }
   match @listener.press(event, commands) {
     some(:pause) => play.pause()
     some(:restart) => play.begin(play.game.night)
-    none => controls.press_key(event)
+    none => if controls.is_steering_key(event) { event.prevent_default() }
   }
 }
 

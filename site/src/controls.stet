@@ -21,13 +21,17 @@ table direction_of(code: Str) -> Vector? {
   else                   => none
 }
 
+pub fn is_steering_key(event: KeyEvent) -> Bool {
+  direction_of(event.code) is not none and not (event.ctrl or event.meta or event.alt)
+}
+
+// Keys are followed on every screen, so that one can be held ready before play goes on.
 pub fn press_key(event: KeyEvent) {
-  if direction_of(event.code) is none or event.ctrl or event.meta or event.alt { return }
-  event.prevent_default()
+  if not is_steering_key(event) { return }
   @held_keys.add(event.code)
 
   // Otherwise a mouse that's lying idle would take over between key presses.
-  @pointer = :away
+  if @pointer is :mouse(_, false) { @pointer = :away }
 }
 
 pub fn lift_key(event: KeyEvent) { @held_keys.swap_remove(event.code) }
@@ -48,6 +52,9 @@ pub fn move_pointer(event: PointerEvent) {
   } else if @pointer is :finger(id, _, anchor) and id == event.id {
     lag = min(anchor.distance_to(pixel), stick_reach)
     @pointer = :finger(id, pixel, pixel + (anchor - pixel).unit() * lag)
+  } else {
+    // A finger that was already down takes over if there's no other.
+    press_pointer(event)
   }
 }
 
@@ -59,10 +66,8 @@ pub fn lift_pointer(event: PointerEvent) {
   }
 }
 
-pub fn let_go() {
-  @held_keys = Set<Text>()
-  @pointer = :away
-}
+pub fn forget_keys() { @held_keys = Set<Text>() }
+pub fn forget_pointer() { @pointer = :away }
 
 // The way that the player is steering, from their place on the screen. The stink follows a mouse
 // wherever it is, but a beetle `needs_press`, since letting go is its brake.

@@ -54,21 +54,23 @@ pub fn begin(night: Night) {
   @game = Game(night)
   @camera = camera_for(@game)
   @recents = []
-  controls.let_go()
+  controls.forget_pointer()
   enter_stage()
 }
 
-// A key or a button that's let go during the pause may never be reported.
+// The canvas may never hear of a button or a finger that's lifted while a card covers it.
 pub fn pause() {
-  controls.let_go()
+  controls.forget_pointer()
   if @is_steerable { @mode = :paused }
 }
 
 pub fn resume() { @mode = :playing }
 
+// A key that's let go in another window is never reported.
 task pause_when_away {
   loop {
     await Window.wait_for(["blur", "visibilitychange"])
+    controls.forget_keys()
     pause()
   }
 }

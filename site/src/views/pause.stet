@@ -1,8 +1,9 @@
 import widgets/dialog
+import ../controls
 import ../play
 
 pub view PauseCard() {
-  <dialog.Dialog class="slab" aria-label="Paused" on.close={play.resume()}>
+  <dialog.Dialog class="slab" aria-label="Paused" on.close={play.resume()} on.keydown={controls.press_key(event)}>
     <h2>"Holding your breath"</h2>
     <p>
       <b>"On the way out, "</b>

@@ -1,5 +1,6 @@
 // The card at the end of a night.
 import widgets/dialog
+import ../controls
 import ../play
 import ../rules/game { Game }
 import ../rules/night { Night }
@@ -17,6 +18,7 @@ pub view Verdict(game: Game) {
     class="slab verdict"
     aria-label="The end of the night"
     on.close={play.show_title()}
+    on.keydown={controls.press_key(event)}
   >
     if @tally is some(tally) {
       <Homecoming game={game} tally={tally}/>
