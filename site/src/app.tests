@@ -78,6 +78,14 @@ test "a pause stops the clock, and forgets a key that's let go meanwhile" {
   expect player_place(tab).y > 20.0
 }
 
+test "holding Escape pauses the night, and leaves it paused" {
+  set_time_limit(120s)
+  tab = start_first_night()
+  tab.key_down("escape")
+  tab.key_repeat("escape")
+  expect tab.is_visible(role(:dialog, "Paused"))
+}
+
 test "leaving the tab pauses the night" {
   set_time_limit(120s)
   tab = start_first_night()
