@@ -86,6 +86,18 @@ test "holding Escape pauses the night, and leaves it paused" {
   expect tab.is_visible(role(:dialog, "Paused"))
 }
 
+test "a shortcut acts once, however long it's held, in play or on the pause card" {
+  set_time_limit(120s)
+  (key, starts_paused) = (each(commands.map(it => it.keys)), each(false, true))
+  tab = start_later_night(:first)
+  if starts_paused { tab.click("Pause") }
+  tab.key_down(key)
+  wait(3500ms)
+  before = (tab.count(css("dialog")), gauges(tab))
+  tab.key_repeat(key)
+  expect (tab.count(css("dialog")), gauges(tab)) == before
+}
+
 test "leaving the tab pauses the night" {
   set_time_limit(120s)
   tab = start_first_night()
