@@ -23,6 +23,7 @@ fn press_key(event: KeyEvent) {
   controls.press_key(event)
   if not play.is_steerable { return }
   match @listener.press(event, commands) {
+    some(_) if event.repeat => {}
     some(:pause) => play.pause()
     some(:restart) => play.begin(play.game.night)
     none => if controls.is_steering_key(event) { event.prevent_default() }
