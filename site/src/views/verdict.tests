@@ -83,6 +83,10 @@ test "a beetle dashes only while the button is down, and trots home by itself" {
   expect becomes_true(3s, () => tab.has_text(role(:status), "Over the edge!"))
   tab.pointer_up()
   await_verdict(tab)
+
+  // One more press on the road, beside the card, doesn't throw the score away.
+  tab.pointer_down()
+  tab.pointer_up()
   expect tab.is_visible("Home at last.") and gauges(tab)[2] == "5th of 5"
 }
 
