@@ -14,7 +14,8 @@ pub view Verdict(game: Game) {
   live tally = tally_of(game)
   live next_night = if @tally is none { none } else { game.night.next() }
 
-  <dialog.Dialog
+  // The player may still be pressing to dash, so a click beside this card mustn't close it.
+  <dialog.AlertDialog
     class="slab verdict"
     aria-label="The end of the night"
     on.close={play.show_title()}
@@ -34,7 +35,7 @@ pub view Verdict(game: Game) {
       </button>
       <button on.click={play.show_title()}>"All nights"</button>
     </div>
-  </dialog.Dialog>
+  </dialog.AlertDialog>
 }
 
 table greeting(night: Night, position: Int) -> Str {
