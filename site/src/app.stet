@@ -17,12 +17,16 @@ const commands = [
   Command { id: Shortcut.restart, label: "Restart", keys: "r" },
 ]
 
-var listener = shortcuts.Listener()
+// Each shortcut is a single key, so the listener has nothing to remember.
+fn shortcut_of(event: KeyEvent) -> Shortcut? {
+  var listener = shortcuts.Listener()
+  listener.press(event, commands)
+}
 
 fn press_key(event: KeyEvent) {
   controls.press_key(event)
   if not play.is_steerable { return }
-  match @listener.press(event, commands) {
+  match shortcut_of(event) {
     some(_) if event.repeat => {}
     some(:pause) => play.pause()
     some(:restart) => play.begin(play.game.night)
@@ -45,4 +49,8 @@ view Page() {
     if play.mode == :paused { <PauseCard/> }
     if play.is_verdict_due { <Verdict game={play.game}/> }
   </main>
+}
+
+test "on a Colemak keyboard, the key that steers down doesn't restart the night" {
+  expect shortcut_of(KeyEvent { key: "r", code: "KeyS" }) is none
 }
