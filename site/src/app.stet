@@ -54,3 +54,9 @@ view Page() {
 test "on a Colemak keyboard, the key that steers down doesn't restart the night" {
   expect shortcut_of(KeyEvent { key: "r", code: "KeyS" }) is none
 }
+
+test "wherever a layout puts a shortcut's key, it works unless that's a place that steers" {
+  (command, place) = (each(commands), each("QWERTYUIOPASDFGHJKLZXCVBNM".bytes))
+  event = KeyEvent { key: command.keys.replace("escape", "Escape"), code: "Key{Char(place)}" }
+  expect shortcut_of(event) == (if "WASD".has(place) { none } else { some(command.id) })
+}
