@@ -17,8 +17,11 @@ const commands = [
   Command { id: Shortcut.restart, label: "Restart", keys: "r" },
 ]
 
-// Each shortcut is a single key, so the listener has nothing to remember.
 fn shortcut_of(event: KeyEvent) -> Shortcut? {
+  // Steering goes by a key's place and a shortcut by its letter, so on some layouts they meet.
+  if controls.is_steering_key(event) { return none }
+
+  // Each shortcut is a single key, so the listener has nothing to remember.
   var listener = shortcuts.Listener()
   listener.press(event, commands)
 }
