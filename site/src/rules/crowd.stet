@@ -29,6 +29,12 @@ pub fn Crowd.faint(edit self, index: Int, place: Vector, heading: Vector, tick: 
   claim @standing.size == old @standing.size - 1 and @fallen.size == old @fallen.size + 1
   claim every i, body in old @fallen { identical(@fallen[i], body) }
 
+  // The one who falls is the one who leaves the queue.
+  claim identical(@fallen[@fallen.size - 1].visitor, old @standing[index])
+  claim every i, other in @standing {
+    identical(other, (old @standing)[if i < index { i } else { i + 1 }])
+  }
+
   visitor = @standing.remove(index)
   across = if heading.x < 0.0 { -heading.sideways() } else { heading.sideways() }
   headward = (across + heading * (F64(visitor.ticket * 3 % 5) * 0.2 + 0.2)).unit()
@@ -39,6 +45,11 @@ pub fn Crowd.faint(edit self, index: Int, place: Vector, heading: Vector, tick: 
 // Something that's passing through elbows aside whoever is in its way.
 pub fn Crowd.barge(edit self, place: Vector, radius: F64) {
   claim identical(@fallen, old @fallen) and @standing.size == old @standing.size
+
+  // They only start to move in the next tick.
+  claim every i, before in old @standing {
+    identical(@standing[i].place, before.place) and @standing[i].who == before.who
+  }
 
   for edit visitor in @standing {
     away = visitor.waist() - place

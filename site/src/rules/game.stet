@@ -64,6 +64,15 @@ spec fn can_reach_beetles(game: Game) -> Bool {
   F64(game.trail.lump.steps_left()) * 8.0 >= game.house.garden.length - game.trail.tip().x
 }
 
+// Someone who's still standing is within a graze, and there's a pinch to spare for them.
+spec fn is_up_a_nose(game: Game) -> Bool {
+  lump = game.trail.lump
+  lump.whole - lump.pinched - lump.pinch_size >= lump.steps * 24_000
+    and any visitor in game.house.crowd.standing {
+      visitor.nose().distance_to(game.trail.tip()) < 60.0
+    }
+}
+
 spec fn to_go(game: Game) -> Int {
   if game.race is some(race) { race.player.to_go } else { 0 }
 }
@@ -82,6 +91,23 @@ pub fn Game.advance(edit self, wish: Vector?, edit happenings: List<Happening>) 
   claim @house.crowd.fallen.size >= old @house.crowd.fallen.size
   claim every i, body in old @house.crowd.fallen { identical(@house.crowd.fallen[i], body) }
   claim @house.crowd.size() == old @house.crowd.size()
+
+  // Only the owner of a grazed nose faints. They fall at the trail's tip, and the stink gets a
+  // burst.
+  spec down = old @house.crowd.fallen.size
+  claim if @house.crowd.fallen.size > down {
+    body = @house.crowd.fallen[down]
+    old @stage == :seeping
+      and @house.crowd.fallen.size == down + 1
+      and body.visitor.nose().distance_to(@trail.tip()) < 60.0
+      and identical(body.belly, @trail.tip())
+      and @outing.stink.burst == 1.0
+  }
+
+  // Whatever the wind or the steering, no tick of the way out passes over a grazed nose.
+  claim if old @stage == :seeping and @stage == :seeping and is_up_a_nose(self) {
+    @house.crowd.fallen.size > down
+  }
 
   // Each faint drops one hat, and no hat or pram is ever tidied away.
   claim @house.props.size - old @house.props.size

@@ -10,7 +10,12 @@ fn press_key(event: KeyEvent) {
 }
 
 pub view PauseCard() {
-  <dialog.Dialog class="slab" aria-label="Paused" on.close={play.resume()} on.keydown={press_key(event)}>
+  <dialog.Dialog
+    class="slab"
+    aria-label="Paused"
+    on.close={play.resume()}
+    on.keydown={press_key(event)}
+  >
     <h2>"Holding your breath"</h2>
     <p>
       <b>"On the way out, "</b>
