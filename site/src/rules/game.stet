@@ -39,6 +39,7 @@ pub type Game {
 pub fn Game.new(night: Night) -> Game {
   claim result.night == night and identical(result.house, Glasshouse(night))
   claim result.trail.lump == night.lump() and result.stage == :opening
+  claim result.bloom == night.seconds * ticks_per_second and result.reprieve == 0
 
   bloom = night.seconds * ticks_per_second
   Game { night, house: Glasshouse(night), trail: Trail(night.lump()), bloom }
@@ -136,6 +137,11 @@ pub fn Game.advance(edit self, wish: Vector?, edit happenings: List<Happening>) 
     to_go(self) == (@trail.points.size - 1) * step_cm * hairs_per_cm
   }
 
+  // No stretch of it is skipped: the player waits for the start, and then goes at most 10 cm a
+  // tick.
+  claim if old @stage == :hatching { identical(@race, old @race) }
+  claim if old @stage == :racing { to_go(self) >= to_go(old self) - 10 * hairs_per_cm }
+
   claim if @stage == :racing { old @stage is :hatching | :racing }
   claim if @stage is :over(:home(_)) and @stage != old @stage {
     old @stage == :racing and to_go(self) == 0
@@ -150,8 +156,9 @@ pub fn Game.advance(edit self, wish: Vector?, edit happenings: List<Happening>) 
       and @stage == :racing
       and old @race is some(before)
       and @race is some(race) {
-    race.rivals.size == before.rivals.size
-      and every i, rival in before.rivals { race.rivals[i].to_go <= max(rival.to_go - crawl, 0) }
+    race.rivals.size == before.rivals.size and every i, rival in before.rivals {
+      rival.to_go - 10 * hairs_per_cm <= race.rivals[i].to_go <= max(rival.to_go - crawl, 0)
+    }
   }
 
   // The player's place is one behind each rival that's home already, and an ending is final.
@@ -176,6 +183,17 @@ pub fn Game.advance(edit self, wish: Vector?, edit happenings: List<Happening>) 
   claim @bloom - @reprieve
     == old @bloom - old @reprieve - (if old @stage is :seeping | :racing { 1 } else { 0 })
 
+  // A reprieve is only given at the start of the race, and leaves a trot one second to spare.
+  claim if @reprieve != old @reprieve {
+    old @stage == :seeping
+      and @stage == :hatching
+      and @reprieve > old @reprieve
+      and @bloom == to_go(self) / trot + ticks_per_second
+  }
+
+  // Nobody plays on once the bloom's time has run out.
+  claim if @stage == old @stage and @stage is :seeping | :racing { @bloom > 0 }
+
   // A night is only lost when its time has run out or its lump won't last, and the beetles are at
   // the far end.
   claim if @stage != old @stage {
@@ -187,7 +205,11 @@ pub fn Game.advance(edit self, wish: Vector?, edit happenings: List<Happening>) 
     }
   }
 
-  // Nobody is left steering a stink that's too thin to stretch to the beetles.
+  // Nobody is left steering a stink that has reached the beetles, or is too thin to get there.
+  claim if old @stage == :seeping and old @trail.tip().x < @house.garden.length <= @trail.tip().x {
+    @stage == :hatching
+  }
+
   claim if old @stage == :seeping and @stage == :seeping { can_reach_beetles(self) }
 
   @stage_ticks += 1

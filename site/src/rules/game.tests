@@ -111,3 +111,26 @@ test "a late stink is given time to trot home, but not to keep falling off" {
   come_home(edit game, _ => wish)
   expect game.stage == :over(ending)
 }
+
+test "on a road of any width, no beetle walks over a belly" {
+  set_time_limit(120s)
+  (night, width) = (each(Night.first, :sixth), each(96.0, 45.0, 26.0))
+  var game = Game(night)
+  go_out(edit game, it => {
+    is_too_fat = outing.width_in_prospect(it.trail, it.house) > width
+    if is_too_fat and it.place().x > F64(night.hall - 500) { xy(-1, 0.1) } else { greedy(it) }
+  })
+
+  expect game.stage == :hatching and game.trail.lump.width() <= width
+  expect game.house.crowd.fallen.size >= night.quota
+  while game.stage is not :over(_) {
+    hold(edit game, careful(game), 3)
+    race = game.race else panic("the race has begun")
+
+    // A beetle can be jostled 3 cm after it has run.
+    for runner in ([race.player] + race.rivals).filter(it => it.is_on_its_feet()) {
+      place = runner.place(game.trail)
+      expect game.house.crowd.fallen.all(body => body.belly.distance_to(place) > 27.0)
+    }
+  }
+}

@@ -1,5 +1,5 @@
 // The second half of a night, in which five beetles run home through the mess.
-import ./beetle { Beetle, Breed, crawl, trot, trot_speed }
+import ./beetle { Beetle, Breed, crawl, hairs_per_cm, trot, trot_speed }
 import ./clutter { Prop }
 import ./glasshouse { Glasshouse }
 import ./happening { Happening }
@@ -60,9 +60,11 @@ pub fn Race.move_rivals(
   claim @player.to_go == old @player.to_go and @player.tumble == old @player.tumble
   claim identical(house.crowd, old house.crowd)
 
-  // No rival is ever stuck either.
+  // No rival is ever stuck either, or skips ahead.
   claim @rivals.size == old @rivals.size
-  claim every i, rival in old @rivals { @rivals[i].to_go <= max(rival.to_go - crawl, 0) }
+  claim every i, rival in old @rivals {
+    rival.to_go - 10 * hairs_per_cm <= @rivals[i].to_go <= max(rival.to_go - crawl, 0)
+  }
 
   for edit rival in @rivals {
     if rival.is_home() { continue }
