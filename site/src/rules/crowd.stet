@@ -48,7 +48,9 @@ pub fn Crowd.barge(edit self, place: Vector, radius: F64) {
 
   // They only start to move in the next tick.
   claim every i, before in old @standing {
-    identical(@standing[i].place, before.place) and @standing[i].who == before.who
+    identical(@standing[i].place, before.place)
+      and @standing[i].who == before.who
+      and identical(@standing[i].nose(), before.nose())
   }
 
   for edit visitor in @standing {

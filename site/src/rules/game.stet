@@ -3,7 +3,7 @@ import ./beetle { crawl, hairs_per_cm, trot }
 import ./glasshouse { Glasshouse }
 import ./happening { Happening }
 import ./night { Night }
-import ./outing { Outing }
+import ./outing { Outing, is_up_a_nose }
 import ./race { Race }
 import ./ticks { ticks_per_second }
 import ./trail { Trail, step_cm }
@@ -65,15 +65,6 @@ spec fn can_reach_beetles(game: Game) -> Bool {
   F64(game.trail.lump.steps_left()) * 8.0 >= game.house.garden.length - game.trail.tip().x
 }
 
-// Someone who's still standing is within a graze, and there's a pinch to spare for them.
-spec fn is_up_a_nose(game: Game) -> Bool {
-  lump = game.trail.lump
-  lump.whole - lump.pinched - lump.pinch_size >= lump.steps * 24_000
-    and any visitor in game.house.crowd.standing {
-      visitor.nose().distance_to(game.trail.tip()) < 60.0
-    }
-}
-
 spec fn to_go(game: Game) -> Int {
   if game.race is some(race) { race.player.to_go } else { 0 }
 }
@@ -106,7 +97,7 @@ pub fn Game.advance(edit self, wish: Vector?, edit happenings: List<Happening>) 
   }
 
   // Whatever the wind or the steering, no tick of the way out passes over a grazed nose.
-  claim if old @stage == :seeping and @stage == :seeping and is_up_a_nose(self) {
+  claim if old @stage == :seeping and @stage == :seeping and is_up_a_nose(@trail, @house) {
     @house.crowd.fallen.size > down
   }
 

@@ -14,6 +14,13 @@ const chain_ticks = ticks_per_second * 8 / 5
 pub data Outing { stink: Stink = Stink {}, chain: Int = 0, longest_chain: Int = 0 }
 pub type Progress = searching | found_beetles | snapped
 
+// Someone who's still standing is within a graze, and there's a pinch to spare for them.
+pub spec fn is_up_a_nose(trail: Trail, house: Glasshouse) -> Bool {
+  lump = trail.lump
+  lump.whole - lump.pinched - lump.pinch_size >= lump.steps * thinnest
+    and any visitor in house.crowd.standing { visitor.nose().distance_to(trail.tip()) < 60.0 }
+}
+
 // With no wish, the stink carries on the way that it's going.
 pub fn Outing.advance(
   edit self,
@@ -22,6 +29,10 @@ pub fn Outing.advance(
   wish: Vector?,
   edit happenings: List<Happening>,
 ) -> Progress {
+  claim if result == :searching and is_up_a_nose(trail, house) {
+    house.crowd.fallen.size > old house.crowd.fallen.size
+  }
+
   wind = house.wind_at(trail.tip())
   way = if wish is some(aim) {
     aim.unit() + wind * 0.8
@@ -47,16 +58,20 @@ fn Outing.graze(
 ) {
   // Someone faints just when a nose is in reach and there's a pinch to spare, whoever's it is.
   spec tip = old trail.tip()
-  spec lump = old trail.lump
   spec down = old house.crowd.fallen.size
-  claim (house.crowd.fallen.size > down)
-    == (lump.whole - lump.pinched - lump.pinch_size >= lump.steps * thinnest
-      and any visitor in old house.crowd.standing { visitor.nose().distance_to(tip) < 60.0 })
+  claim (house.crowd.fallen.size > down) == is_up_a_nose(old trail, old house)
 
   // It's that nose's owner who faints, and the stink gets its burst of speed.
   claim if house.crowd.fallen.size > down {
     house.crowd.fallen[down].visitor.nose().distance_to(tip) < 60.0 and @stink.burst == 1.0
   }
+
+  // They fall alone, and right here.
+  claim if house.crowd.fallen.size > down {
+    house.crowd.fallen.size == down + 1 and identical(house.crowd.fallen[down].belly, tip)
+  }
+
+  claim identical(trail.points, old trail.points)
 
   index = house.crowd.nose_near(trail.tip()) else return
 
