@@ -12,6 +12,9 @@ import ./vector { Vector }
 pub const opening_ticks = 2 * ticks_per_second
 pub const hatching_ticks = 3 * ticks_per_second
 
+// A race begins with at least this much more time than a trot needs, which pays for a few falls.
+const leeway_ticks = 4 * ticks_per_second
+
 pub type Ending = home(position: Int) | collapsed | snapped
 pub type Stage = opening | seeping | hatching | racing | over(Ending)
 
@@ -174,12 +177,17 @@ pub fn Game.advance(edit self, wish: Vector?, edit happenings: List<Happening>) 
   claim @bloom - @reprieve
     == old @bloom - old @reprieve - (if old @stage is :seeping | :racing { 1 } else { 0 })
 
-  // A reprieve is only given at the start of the race, and leaves a trot one second to spare.
+  // Every race begins with four seconds more than a trot needs.
+  claim if old @stage == :seeping and @stage == :hatching {
+    to_go(self) <= trot * (@bloom - 4 * ticks_per_second)
+  }
+
+  // A reprieve is only given then, and isn't a tick longer than that takes.
   claim if @reprieve != old @reprieve {
     old @stage == :seeping
       and @stage == :hatching
       and @reprieve > old @reprieve
-      and @bloom == to_go(self) / trot + ticks_per_second
+      and to_go(self) > trot * (@bloom - 1 - 4 * ticks_per_second)
   }
 
   // Nobody plays on once the bloom's time has run out.
@@ -233,10 +241,10 @@ fn Game.seep(edit self, wish: Vector?, edit happenings: List<Happening>) {
   }
 }
 
-// With beetles on the way, a flagging bloom holds on for as long as it takes to trot home.
+// With beetles on the way, a flagging bloom holds on for a little longer than a trot home takes.
 fn Game.hatch(edit self) {
   race = Race(@trail, @night)
-  shortfall = max(race.player.to_go / trot + ticks_per_second - @bloom, 0)
+  shortfall = max(race.player.to_go.ceil_div(trot) + leeway_ticks - @bloom, 0)
   @reprieve += shortfall
   @bloom += shortfall
   @race = race

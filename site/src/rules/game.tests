@@ -1,6 +1,9 @@
 import math { tau }
 import random
-import ./players { careful, come_home, go_out, greedy, hands_off, hold, played, straight }
+import ./players {
+  careful, come_home, fall_off, go_out, greedy, hands_off, hold, late_stink, played, straight,
+}
+import ./score { tally_of }
 import ./vector { toward, xy }
 
 fn up_to_quota(game: Game) -> Vector? {
@@ -110,6 +113,19 @@ test "a late stink is given time to trot home, but not to keep falling off" {
   (wish, ending) = each<(Vector?, Ending)>((none, :home(5)), (xy(0, 1), :collapsed))
   come_home(edit game, _ => wish)
   expect game.stage == :over(ending)
+}
+
+test "a late stink's four seconds pay for three falls, and earn it nothing" {
+  var game = late_stink()
+  expect game.stage == :hatching and game.seconds_left() == 38
+  fall_off(edit game, each(0..=3))
+  come_home(edit game, hands_off)
+  expect game.stage == :over(:home(5))
+  expect tally_of(game)?.seconds_spare == 0 and tally_of(game)?.score() == 100
+}
+
+test "a bloom with time to trot home and four seconds more is given nothing" {
+  expect played(:first, straight, hands_off).reprieve == 0
 }
 
 test "on a road of any width, no beetle walks over a belly" {

@@ -1,8 +1,9 @@
 // Stand-ins for people, which other tests use to play whole nights.
 import math { tau }
-import ./game { Game }
+import ./game { Game, opening_ticks }
 import ./happening { Happening }
 import ./night { Night }
+import ./ticks { ticks_per_second }
 import ./vector { Vector, toward, xy }
 
 // Like a person, a stand-in only changes its mind about eight times a second.
@@ -27,6 +28,24 @@ pub fn played(night: Night, out: fn(Game) -> Vector?, back: fn(Game) -> Vector?)
   go_out(edit game, out)
   come_home(edit game, back)
   game
+}
+
+// Holds left for the first 12 seconds of night 1, and then right until the countdown.
+pub fn late_stink() -> Game {
+  var game = Game(:first)
+  hold(edit game, xy(-1, 0), opening_ticks + 12 * ticks_per_second)
+  go_out(edit game, straight)
+  game
+}
+
+pub fn is_on_its_back(game: Game) -> Bool { game.race is some(race) and race.player.tumble > 0 }
+
+// Holds up until the beetle tumbles, and then lets go until it's upright.
+pub fn fall_off(edit game: Game, times: Int) {
+  for _ in 0..times {
+    while game.stage is not :over(_) and not is_on_its_back(game) { hold(edit game, xy(0, -1), 1) }
+    while game.stage is not :over(_) and is_on_its_back(game) { hold(edit game, none, 1) }
+  }
 }
 
 // The nearest of the eight directions that the arrow keys can give.
