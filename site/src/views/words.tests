@@ -1,5 +1,8 @@
 import ../rules/night { Night }
-import ../rules/players { go_out, greedy, hold }
+import ../rules/players {
+  careful, come_home, fall_off, go_out, greedy, hands_off, hold, late_stink,
+}
+import ../rules/score { tally_of }
 import ../rules/vector { xy }
 
 test "a stink is warned while it can still reach the beetles" {
@@ -41,4 +44,37 @@ test "wherever a stink turns back, it's never shown under 24 cm, and doesn't sna
   }
 
   if game.stage == :over(:snapped) { expect road_width(game) <= 24 }
+}
+
+fn is_told_to_dash(game: Game) -> Bool { hint(game) == "A trot won’t get you home. Dash!" }
+
+test "a late stink that falls off up to three times is never told to dash" {
+  var game = late_stink()
+  fall_off(edit game, each(0..=3))
+  while game.stage is not :over(_) {
+    expect not is_told_to_dash(game)
+    hold(edit game, none, 1)
+  }
+}
+
+test "after five falls, a trot is told to dash until the bloom collapses 2 m from home" {
+  var game = late_stink()
+  fall_off(edit game, 5)
+  while game.stage == :racing {
+    expect is_told_to_dash(game)
+    hold(edit game, none, 1)
+  }
+
+  expect game.stage == :over(:collapsed) and tally_of(game) is none and hint(game) == ""
+  expect game.race is some(race) and race.player.distance().is_near(200.0, 25.0)
+}
+
+test "after five falls, a careful dash clears the hint, and then letting go gets home" {
+  var game = late_stink()
+  fall_off(edit game, 5)
+  expect is_told_to_dash(game)
+  while is_told_to_dash(game) { hold(edit game, careful(game), 1) }
+  expect game.stage == :racing
+  come_home(edit game, hands_off)
+  expect game.stage == :over(:home(5))
 }
