@@ -56,11 +56,11 @@ pub fn Game.place(self) -> Vector {
 pub fn Game.seconds_left(self) -> Int { @bloom.ceil_div(ticks_per_second) }
 
 // The player is an upright beetle, and could trot the rest of the way before the bloom collapses.
-spec fn can_trot_home(game: Game) -> Bool {
+pub spec fn can_trot_home(game: Game) -> Bool {
   race = game.race else return false
   (game.stage == :hatching or game.stage == :racing)
     and race.player.tumble == 0
-    and race.player.to_go < trot * game.bloom
+    and race.player.to_go <= trot * game.bloom
 }
 
 // A straight line from the trail's tip would get to the far end before the lump ran out.

@@ -1,5 +1,5 @@
 // What the page says about the state of play.
-import ../rules/game { Game, hatching_ticks }
+import ../rules/game { Game, can_trot_home, hatching_ticks }
 import ../rules/lump { crumbs_per_cm, thinnest }
 import ../rules/outing { width_in_prospect }
 import ../rules/ticks { ticks_per_second }
@@ -33,6 +33,14 @@ pub fn headline(game: Game) -> Text {
 }
 
 pub fn hint(game: Game) -> Text {
+  // An upright beetle is told to dash just when letting go isn't sure to get it home.
+  spec says_dash = result == "A trot won’t get you home. Dash!"
+  claim if game.stage == :racing and game.race is some(race) and race.player.tumble == 0 {
+    says_dash == not can_trot_home(game)
+  }
+
+  claim if says_dash { game.stage == :racing }
+
   is_early = game.stage_ticks < 5 * ticks_per_second
   match game.stage {
     :opening => "Steer with the mouse, the arrow keys or a dragged finger."

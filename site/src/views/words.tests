@@ -1,6 +1,6 @@
 import ../rules/night { Night }
 import ../rules/players {
-  careful, come_home, fall_off, go_out, greedy, hands_off, hold, late_stink,
+  careful, come_home, fall_off, go_out, greedy, hands_off, hold, is_on_its_back, late_stink,
 }
 import ../rules/score { tally_of }
 import ../rules/vector { xy }
@@ -77,4 +77,22 @@ test "after five falls, a careful dash clears the hint, and then letting go gets
   expect game.stage == :racing
   come_home(edit game, hands_off)
   expect game.stage == :over(:home(5))
+}
+
+test "however a race has gone, letting go gets an upright beetle home unless it's told to dash" (
+  night: Night,
+  falls: u8,
+  dashes: u8,
+) {
+  set_time_limit(120s)
+  var game = Game(night)
+  hold(edit game, xy(-1, 0), 20 * ticks_per_second)
+  go_out(edit game, greedy)
+  expect game.stage == :hatching and not is_told_to_dash(game)
+  fall_off(edit game, falls % 12)
+  for _ in 0..dashes % 40 { hold(edit game, careful(game), 15) }
+  while game.stage == :racing and is_on_its_back(game) { hold(edit game, none, 1) }
+  was_told = is_told_to_dash(game)
+  come_home(edit game, hands_off)
+  expect was_told or game.stage is :over(:home(_))
 }
