@@ -10,7 +10,7 @@ pub view Hud(game: Game) {
   <div class="hud">
     <header>
       <dl class="gauges">
-        <Gauge name="Bloom" is_alarming={game.seconds_left() <= 10}>
+        <Gauge name="Bloom" is_alarming={game.seconds_left() <= 10 or words.must_dash(game)}>
           "{game.seconds_left()} s"
         </Gauge>
         <Gauge name="Road home" is_alarming={words.is_about_to_snap(game)}>

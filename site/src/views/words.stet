@@ -1,4 +1,5 @@
 // What the page says about the state of play.
+import ../rules/beetle { trot }
 import ../rules/game { Game, can_trot_home, hatching_ticks }
 import ../rules/lump { crumbs_per_cm, thinnest }
 import ../rules/outing { width_in_prospect }
@@ -19,6 +20,11 @@ const snapping_width = thinnest / crumbs_per_cm
 
 pub fn is_about_to_snap(game: Game) -> Bool {
   game.stage == :seeping and road_width(game) < snapping_width + 8
+}
+
+// The road that's left is longer than a trot would cover before the bloom collapses.
+pub fn must_dash(game: Game) -> Bool {
+  game.stage == :racing and game.race is some(race) and race.player.to_go > trot * game.bloom
 }
 
 // The large words in the middle of the screen.
@@ -52,6 +58,7 @@ pub fn hint(game: Game) -> Text {
     :seeping if is_early and game.night == :fourth =>
       "The gardener can’t smell a thing, but mind his sneezes and his boots."
     :seeping if is_early => "Graze noses for speed. The beetles are at the far end →"
+    :racing if must_dash(game) => "A trot won’t get you home. Dash!"
     :racing if (game.race?.player.tumble else 0) > 0 =>
       "Over the edge! Steer along the arrows, or let go for the bends."
     :hatching | :racing if is_early =>

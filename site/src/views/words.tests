@@ -79,6 +79,14 @@ test "after five falls, a careful dash clears the hint, and then letting go gets
   expect game.stage == :over(:home(5))
 }
 
+test "the hint to dash outranks the one for going over the edge" {
+  (falls, words) = each((0, "Over the edge!"), (5, "A trot won’t"))
+  var game = late_stink()
+  fall_off(edit game, falls)
+  while not is_on_its_back(game) { hold(edit game, xy(0, -1), 1) }
+  expect hint(game).starts_with(words)
+}
+
 test "however a race has gone, letting go gets an upright beetle home unless it's told to dash" (
   night: Night,
   falls: u8,
