@@ -86,6 +86,26 @@ test "holding Escape pauses the night, and leaves it paused" {
   expect tab.is_visible(role(:dialog, "Paused"))
 }
 
+test "on the pause card, a new press of P carries on, and R starts the night afresh" {
+  set_time_limit(120s)
+  tab = start_later_night(:second)
+  wait(3500ms)
+  tab.key_down("p")
+  paused_at = player_place(tab)
+  tab.key_repeat("p")
+  wait(2s)
+  expect tab.is_visible(role(:dialog, "Paused"))
+  tab.key_up("p")
+  tab.press("p")
+  expect tab.count(css("dialog")) == 0 and player_place(tab) == paused_at
+  wait(1s)
+  expect gauges(tab)[0] == "58 s" and player_place(tab).x > paused_at.x + 100.0
+  tab.press("p")
+  tab.press("r")
+  expect tab.count(css("dialog")) == 0 and tab.is_visible("Night 2: Word Gets Round")
+  expect gauges(tab) == ["60 s", "96 cm", "0 goal 15"]
+}
+
 test "a shortcut acts once, however long it's held, in play or on the pause card" {
   set_time_limit(120s)
   (key, starts_paused) = (each(commands.map(it => it.keys)), each(false, true))
