@@ -106,6 +106,20 @@ test "on the pause card, a new press of P carries on, and R starts the night afr
   expect gauges(tab) == ["60 s", "96 cm", "0 goal 15"]
 }
 
+test "every shortcut works in play and on the pause card, wherever the card has the focus" {
+  set_time_limit(120s)
+  (command, clicks) = (each(commands), each(0..=2))
+  tab = start_later_night(:first)
+  wait(3500ms)
+  if clicks >= 1 { tab.click("Pause") }
+  if clicks >= 2 { tab.click(css("dialog h2")) }
+  tab.press(command.keys)
+  expect (tab.is_visible(role(:dialog, "Paused")), gauges(tab)[0]) == match command.id {
+    :pause => (clicks == 0, "54 s")
+    :restart => (false, "55 s")
+  }
+}
+
 test "a shortcut acts once, however long it's held, in play or on the pause card" {
   set_time_limit(120s)
   (key, starts_paused) = (each(commands.map(it => it.keys)), each(false, true))

@@ -69,6 +69,8 @@ test "a second finger takes over when the first is lifted" {
 const interruptions: List<List<Text>> = [
   ["r"],
   ["p", "escape"],
+  ["p", "p"],
+  ["p", "r"],
   ["p", "tab", "enter"],                  // Restart, on the pause card.
   ["p", "tab", "tab", "enter", "enter"],  // All nights, and then Start.
 ]

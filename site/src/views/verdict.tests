@@ -97,6 +97,10 @@ test "a night that's lost opens nothing, and can be tried again" {
   wait(45s)
   expect tab.has_text(role(:status), "Make for the beetles!")
   await_verdict(tab)
+
+  // This card ignores the shortcuts.
+  tab.press("p")
+  tab.press("r")
   expect tab.is_visible("The bloom collapsed.")
   expect tab.texts(css("dialog button")) == ["Try again", "All nights"]
 
