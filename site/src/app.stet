@@ -26,12 +26,13 @@ fn shortcut_of(event: KeyEvent) -> Shortcut? {
   listener.press(event, commands)
 }
 
+// A key never leaves a dialog, so the pause card calls this too.
 fn press_key(event: KeyEvent) {
   controls.press_key(event)
-  if not play.is_steerable { return }
+  if not play.is_steerable and play.mode != :paused { return }
   match shortcut_of(event) {
     some(_) if event.repeat => {}
-    some(:pause) => play.pause()
+    some(:pause) => if play.mode == :paused { play.resume() } else { play.pause() }
     some(:restart) => play.begin(play.game.night)
     none => if controls.is_steering_key(event) { event.prevent_default() }
   }
@@ -49,7 +50,7 @@ view Page() {
         <Icon name={if saved.is_muted { icons.volume_x } else { icons.volume_2 }}/>
       </button>
     </div>
-    if play.mode == :paused { <PauseCard/> }
+    if play.mode == :paused { <PauseCard on.keydown={press_key(event)}/> }
     if play.is_verdict_due { <Verdict game={play.game}/> }
   </main>
 }

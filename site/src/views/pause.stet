@@ -1,21 +1,8 @@
 import widgets/dialog
-import ../controls
 import ../play
 
-fn press_key(event: KeyEvent) {
-  controls.press_key(event)
-
-  // The Escape that opened this card mustn't shut it by being held.
-  if event.key == "Escape" and event.repeat { event.prevent_default() }
-}
-
-pub view PauseCard() {
-  <dialog.Dialog
-    class="slab"
-    aria-label="Paused"
-    on.close={play.resume()}
-    on.keydown={press_key(event)}
-  >
+pub view PauseCard(...dialog) {
+  <dialog.Dialog class="slab" aria-label="Paused" on.close={play.resume()} ...>
     <h2>"Holding your breath"</h2>
     <p>
       <b>"On the way out, "</b>
