@@ -4,7 +4,7 @@ import math { tau }
 import ../rules/clutter { Prop }
 import ../rules/garden { Fan, fan_radius }
 import ../rules/gardener { Gardener, is_sneezing, tickle }
-import ../rules/vector { Vector, xy }
+import ../rules/vector { Vector, toward, xy }
 import ./clay { Clay }
 import ./shot { Mold, Shot }
 import ./wardrobe { draw_hat }
@@ -103,7 +103,7 @@ fn sculpt_sniffly_head(edit clay: Clay, is_blowing: Bool) {
   clay.coil("M-48 -150Q0 -162 50 -144", 9, "#dcb968")
 }
 
-// The swirl on the floor shows where the draught is.
+// The swirl on the floor shows where the draught is, and its arrowheads which way it pushes.
 pub fn draw_draught(shot: Shot, fan: Fan) {
   pen = shot.pen
   shot.glow(fan.center, xy(fan_radius, fan_radius) * 1.2, "190 230 255", 0.22)
@@ -111,10 +111,24 @@ pub fn draw_draught(shot: Shot, fan: Fan) {
   pen.stroke_style = "rgb(225 242 255 / 0.4)"
   for wisp in 0..9 {
     start = F64(wisp) * 2.4 + shot.time * 3.0 * fan.spin
+    (end, radius) = (start + 0.6, fan_radius - F64(wisp) * 12.0)
     pen.begin_path()
-    pen.arc(fan.center.x, fan.center.y, fan_radius - F64(wisp) * 12.0, start, start + 0.6)
+    pen.arc(fan.center.x, fan.center.y, radius, start, end)
     pen.stroke()
+    outward = toward(if fan.spin > 0.0 { end } else { start })
+    draw_arrowhead(shot, fan.center + outward * radius, outward.sideways() * fan.spin)
   }
+}
+
+fn draw_arrowhead(shot: Shot, place: Vector, way: Vector) {
+  mold = Mold { left: -16, top: -24, right: 38, bottom: 24, boils: false }
+  shot.at(
+    place,
+    () => shot.model("arrowhead", mold, (edit clay) => {
+      clay.slab("M-9 -16L31 0L-9 16L0 0Z", "#e1f2ff", depth: 3)
+    }),
+    turn: way.angle(),
+  )
 }
 
 // A fan is nearer the camera than the floor is, so it slides past faster.

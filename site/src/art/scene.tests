@@ -1,11 +1,12 @@
 import test_tabs { BrowserTab, becomes_true, css, wait }
 import ../playing { player_place, start_later_night }
+import ../rules/night { Night }
 
 with test_tabs
 
 // Holds the right arrow until the stink is this far down the hall. The set is kept from wobbling.
-fn sixth_night_as_far_as(x: F64) -> BrowserTab {
-  tab = start_later_night(:sixth)
+fn night_as_far_as(night: Night, x: F64) -> BrowserTab {
+  tab = start_later_night(night)
   tab.set_reduced_motion(true)
   tab.key_down("right")
   expect becomes_true(60s, () => player_place(tab).x > x)
@@ -24,7 +25,7 @@ test "a fan is painted over its draught, among the queue and a parked pram" {
   set_time_limit(120s)
 
   // The first fan hangs at 1,143 cm, about 3 m ahead.
-  tab = sixth_night_as_far_as(850.0)
+  tab = night_as_far_as(:sixth, 850.0)
   expect is_painted(tab, 443.0, 256.0, 0xe0b040)  // Its brass hub.
   expect is_painted(tab, 505.0, 255.0, 0xe8d3a8)  // A blade.
   expect is_painted(tab, 555.0, 270.0, 0xb47c93)  // A wisp of its draught, over the red carpet.
@@ -32,9 +33,43 @@ test "a fan is painted over its draught, among the queue and a parked pram" {
   expect is_painted(tab, 229.0, 392.0, 0xf590ad)  // Aunt Maud's coat.
 }
 
+// Whether a fan's hub is at that pixel, with its blades at three, seven and eleven o'clock.
+fn is_fan_at(tab: BrowserTab, x: F64, y: F64) -> Bool {
+  blades = [(62.0, 0.0), (-31.0, 54.0), (-31.0, -54.0)]
+  is_painted(tab, x, y, 0xe0b040)
+    and blades.all(((right, down)) => is_painted(tab, x + right, y + down, 0xe8d3a8))
+}
+
+// The arrowhead that's lying level around that pixel points toward its narrower end.
+fn way_of_arrowhead(tab: BrowserTab, x: F64, y: F64) -> Text {
+  heights = [x - 4.0, x + 4.0].map(column => {
+    List
+      .filled_by(21, row => y + F64(row - 10))
+      .count(row => is_painted(tab, column, row, 0xe1f2ff))
+  })
+
+  if heights[0] > heights[1] + 2 { return "right" }
+  if heights[1] > heights[0] + 2 { "left" } else { "neither" }
+}
+
+test "with reduced motion a fan holds still, and its arrowheads show which way it blows" {
+  set_time_limit(120s)
+  tab = night_as_far_as(:third, 1150.0)
+  expect is_fan_at(tab, 403.0, 256.0)
+  expect way_of_arrowhead(tab, 413.0, 179.0) == "right"  // Above the first fan.
+  expect way_of_arrowhead(tab, 397.0, 357.0) == "left"   // Below it.
+  wait(1s)
+  expect is_fan_at(tab, 283.0, 283.0)
+
+  expect becomes_true(60s, () => player_place(tab).x > 2700.0)
+  expect is_fan_at(tab, 327.0, 294.0)
+  expect way_of_arrowhead(tab, 334.0, 182.0) == "left"   // Above the second.
+  expect way_of_arrowhead(tab, 312.0, 371.0) == "right"  // Below it.
+}
+
 test "the gardener is painted, and sneezes" {
   set_time_limit(120s)
-  tab = sixth_night_as_far_as(2850.0)
+  tab = night_as_far_as(:sixth, 2850.0)
   expect is_painted(tab, 406.0, 268.0, 0xf0443e)  // His nose, which the sneeze has thrown forward.
   expect is_painted(tab, 443.0, 324.0, 0xf2c230)  // A boot.
 }
