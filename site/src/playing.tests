@@ -1,5 +1,5 @@
 // What the page tests share.
-import test_tabs { BrowserTab, css, open_blank_tab, open_tab }
+import test_tabs { BoundingBox, BrowserTab, css, open_blank_tab, open_tab }
 import ./rules/night { Night }
 import ./rules/vector { Vector, xy }
 
@@ -33,3 +33,15 @@ pub fn player_place(tab: BrowserTab) -> Vector {
 }
 
 pub fn gauges(tab: BrowserTab) -> List<Text> { tab.texts(css(".gauges dd")) }
+
+fn is_inside(inner: BoundingBox, outer: BoundingBox) -> Bool {
+  outer.x <= inner.x <= outer.x + outer.width - inner.width
+    and outer.y <= inner.y <= outer.y + outer.height - inner.height
+}
+
+// Whether all of the open card is in view, with nothing that has to be scrolled to.
+pub fn shows_whole_card(tab: BrowserTab) -> Bool {
+  card = tab.bounding_box(css("dialog"))
+  parts = tab.bounding_boxes(css("dialog :is(h2, p, .route, dt, dd, li, button)"))
+  is_inside(card, tab.bounding_box(css("main"))) and parts.all(part => is_inside(part, card))
+}

@@ -1,5 +1,5 @@
 import test_tabs { BrowserTab, becomes_true, css, role, wait }
-import ../playing { gauges, player_place, start_first_night, start_later_night }
+import ../playing { gauges, player_place, shows_whole_card, start_first_night, start_later_night }
 import ../rules/night { Night }
 
 with test_tabs
@@ -56,6 +56,21 @@ test "a straight night is raced on its own trail, won, added up and remembered" 
   tab.reload()
   expect tab.texts(css(".night:enabled")) == ["1. Members’ Preview 2,940", "2. Word Gets Round"]
   expect tab.is_visible(role(:img, "2 of 3 rosettes")) and tab.is_visible("Start night 2")
+}
+
+test "on a phone that's held sideways, all of a winner's card is in view" {
+  set_time_limit(180s)
+  (width, height) = each((844, 390), (667, 375))
+  tab = start_first_night()
+  tab.resize(width, height)
+  find_beetles(tab)
+  tab.key_down("left")
+  await_verdict(tab)
+  expect tab.is_visible("First to the feast!")
+  expect tab.is_visible("You laid 40 m of stink, 83 cm wide.")
+  expect tab.texts(css(".tally dd")) == ["700", "200", "1,500", "540", "2,940"]
+  expect tab.count(css(".prizes li")) == 3 and tab.count(css("dialog button")) == 3
+  expect tab.is_visible(css("dialog .route")) and shows_whole_card(tab)
 }
 
 // How far the player gets toward the flower in a second.
