@@ -1,5 +1,7 @@
 import test_tabs { css, open_blank_tab, open_tab, role, wait }
-import ./playing { gauges, number_in, player_place, start_first_night, start_later_night }
+import ./playing {
+  check_card_fits, gauges, number_in, player_place, start_first_night, start_later_night,
+}
 
 with test_tabs
 
@@ -173,6 +175,13 @@ test "it fits a phone" {
   tab.click("Start night 1")
   pause = tab.bounding_box("Pause")
   expect tab.bounding_boxes(css(".gauges > div")).all(gauge => not gauge.overlaps(pause))
+}
+
+test "the pause card fits a window of any shape" {
+  set_time_limit(120s)
+  tab = start_later_night(:first)
+  tab.click("Pause")
+  check_card_fits(tab)
 }
 
 test "a victim's face is shown in close-up, for a moment" {

@@ -45,3 +45,16 @@ pub fn shows_whole_card(tab: BrowserTab) -> Bool {
   parts = tab.bounding_boxes(css("dialog :is(h2, p, .route, dt, dd, li, button)"))
   is_inside(card, tab.bounding_box(css("main"))) and parts.all(part => is_inside(part, card))
 }
+
+// Tries the open card in windows of every shape, and ends in the tests' usual small one.
+pub fn check_card_fits(tab: BrowserTab) {
+  for (width, height) in [
+    (844, 390), (667, 375), (932, 430), (360, 700), (1024, 560), (1024, 561), (700, 500),
+  ] {
+    tab.resize(width, height)
+    expect shows_whole_card(tab)
+
+    // Even the small print's lines are 14 pixels high.
+    expect tab.bounding_boxes(css("dialog :is(p, dt, dd, small)")).all(box => box.height >= 14.0)
+  }
+}

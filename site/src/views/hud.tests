@@ -1,5 +1,5 @@
 import test_tabs { BrowserTab, becomes_true, css, wait }
-import ../playing { gauges, start_later_night }
+import ../playing { check_card_fits, gauges, start_later_night }
 
 with test_tabs
 
@@ -31,6 +31,7 @@ test "a late stink that trots home is only alarmed by the bloom's last ten secon
   expect becomes_true(12s, () => tab.is_visible("Home at last."))
   expect tab.texts(css(".tally div"))[2..]
     == ["5th beetle home 100", "0 s to spare (extra time doesn’t count) 0", "Score best 100 100"]
+  check_card_fits(tab)
 }
 
 test "the hint and the Bloom gauge warn of a doomed trot, until a dash or the collapse" {
@@ -50,5 +51,6 @@ test "the hint and the Bloom gauge warn of a doomed trot, until a dash or the co
   } else {
     expect becomes_true(35s, () => tab.is_visible("The bloom collapsed."))
     expect not is_told_to_dash(tab) and tab.stored(:local, "album") == album
+    check_card_fits(tab)
   }
 }

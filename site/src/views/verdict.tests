@@ -1,5 +1,7 @@
 import test_tabs { BrowserTab, becomes_true, css, role, wait }
-import ../playing { gauges, player_place, shows_whole_card, start_first_night, start_later_night }
+import ../playing {
+  check_card_fits, gauges, player_place, shows_whole_card, start_first_night, start_later_night,
+}
 import ../rules/night { Night }
 
 with test_tabs
@@ -118,6 +120,7 @@ test "a night that's lost opens nothing, and can be tried again" {
   tab.press("r")
   expect tab.is_visible("The bloom collapsed.")
   expect tab.texts(css("dialog button")) == ["Try again", "All nights"]
+  check_card_fits(tab)
 
   // Keys that go down or up on the card count in the new night.
   tab.key_up("left")
@@ -127,6 +130,18 @@ test "a night that's lost opens nothing, and can be tried again" {
   expect gauges(tab) == ["55 s", "96 cm", "0 goal 10"] and tab.stored(:local, "album") is none
   wait(4s)
   expect player_place(tab).x > 250.0 and player_place(tab).y < -200.0
+}
+
+test "a stink that turns back from the far end is told that it snapped" {
+  set_time_limit(180s)
+  tab = small_night()
+  tab.key_down("right")
+  expect becomes_true(30s, () => player_place(tab).x > 3750.0)
+  tab.key_up("right")
+  tab.key_down("left")
+  await_verdict(tab)
+  expect tab.is_visible("Spread too thin!")
+  check_card_fits(tab)
 }
 
 // Goes straight out and trots home, and returns the score that the verdict shows.
@@ -148,6 +163,7 @@ test "a later night's result is kept under that night, and opens just the next" 
   expect tab.texts(css(".prizes li"))
     == ["Get home", "Come first (missed)", "Floor {night.quota} (missed)"]
   expect tab.is_visible("Next night") == (night != :sixth)
+  check_card_fits(tab)
   tab.click("Try again")
   expect tab.is_visible("Night {night.number()}: {night.title}")
   tab.reload()
