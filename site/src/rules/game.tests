@@ -150,3 +150,11 @@ test "on a road of any width, no beetle walks over a belly" {
     }
   }
 }
+
+test "after a greedy sixth night, every hat and pram rests in front of the back wall" {
+  var game = played(:sixth, greedy, careful)
+  hold(edit game, none, 60 * ticks_per_second)
+  props = game.house.props
+  expect props.filter(prop => prop.is_rolling() or prop.place.y - prop.radius() < -410.0) == []
+  expect props.count(prop => prop.kind is :hat(_)) == game.house.crowd.fallen.size
+}
