@@ -1,6 +1,6 @@
 // The glasshouse itself: the night outside, the glass, the floor and the carpet.
 import browser
-import ../rules/garden { Garden }
+import ../rules/garden { Garden, wall_foot }
 import ../rules/vector { Vector, xy }
 import ./clay { Clay }
 import ./shot { Mold, Shot }
@@ -9,7 +9,6 @@ import ./shot { Mold, Shot }
 pub const set_top = -860.0
 pub const set_bottom = 560.0
 
-pub const wall_foot = -410.0
 const bay_width = 400.0
 const tile_colors = ["#5d5583", "#564f7c", "#635887", "#524d78", "#675c84"]
 

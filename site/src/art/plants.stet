@@ -1,9 +1,9 @@
 // The greenery: the borders, the round beds and the compost heaps.
 import math { pi }
-import ../rules/garden { Bed, Garden }
+import ../rules/garden { Bed, Garden, wall_foot }
 import ../rules/vector { Vector, xy }
 import ./clay { Clay }
-import ./hall { set_bottom, wall_foot }
+import ./hall { set_bottom }
 import ./shot { Mold, Shot }
 
 // The leaves are all bluish, so that the only yellow green in the house is the stink.

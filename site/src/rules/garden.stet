@@ -6,6 +6,7 @@ import ./vector { Vector, xy }
 // The stink turns back once it's this far from the middle of the hall.
 pub const half_depth = 330.0
 
+pub const wall_foot = -410.0
 pub const fan_radius = 230.0
 
 // The stink starts to go round a bed from here, since it needs room to turn.
@@ -56,6 +57,14 @@ pub fn Garden.draught_at(self, place: Vector) -> Vector {
   outward = place - fan.center
   strength = min(3.0 * (1.0 - outward.length() / fan_radius), 1.0)
   outward.unit().sideways() * (fan.spin * strength)
+}
+
+// The open floor is clear of the back wall and its pots, the leaves in front, the flower, the
+// compost and the beds.
+pub spec fn is_floor(garden: Garden, place: Vector) -> Bool {
+  wall_foot + 50.0 <= place.y <= 420.0
+    and 200.0 <= place.x <= garden.length - 70.0
+    and not any bed in garden.beds { bed.center.distance_to(place) < 90.0 }
 }
 
 // The nearest direction to `wish` that doesn't lead into the glass or a bed.

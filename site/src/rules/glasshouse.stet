@@ -1,7 +1,7 @@
 // Everything that the stink passes on its way out, and that the beetles meet on their way home.
 import ./clutter { Prop }
 import ./crowd { Crowd }
-import ./garden { Garden }
+import ./garden { Garden, is_floor }
 import ./gardener { Gardener, sneezes_at }
 import ./happening { Happening }
 import ./night { Night }
@@ -43,6 +43,16 @@ pub fn Glasshouse.wind_at(self, place: Vector) -> Vector {
 pub fn Glasshouse.advance(edit self, edit happenings: List<Happening>) {
   claim identical(@crowd.fallen, old @crowd.fallen)
   claim @crowd.standing.size == old @crowd.standing.size
+
+  // A hat or a pram only comes to rest on the floor, and then it stays put.
+  claim @props.size == old @props.size
+  claim every i, before in old @props {
+    if before.is_rolling() {
+      @props[i].is_rolling() or is_floor(@garden, @props[i].place)
+    } else {
+      identical(@props[i], before)
+    }
+  }
 
   @tick += 1
   for edit prop in @props {

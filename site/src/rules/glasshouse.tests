@@ -1,4 +1,6 @@
-import ./vector { xy }
+import math { tau }
+import random
+import ./vector { toward, xy }
 
 fn is_in_the_hall(place: Vector, night: Night) -> Bool {
   500.0 < place.x < F64(night.hall) - 500.0 and place.y.abs() < 200.0
@@ -62,4 +64,40 @@ test "a runaway pram barges through the queue" {
   var house = Glasshouse(:first)
   house.props[0].velocity = xy(250, 0)
   expect number_moved(house) > 0
+}
+
+// These figures are measured from the art.
+fn rests_on_floor(prop: Prop, garden: Garden) -> Bool {
+  not prop.is_rolling()
+    and -365.0 < prop.place.y < 425.0
+    and 195.0 < prop.place.x < garden.length - 65.0
+    and garden.beds.all(bed => bed.center.distance_to(prop.place) > 80.0)
+}
+
+test "every pram is parked on the floor" {
+  house = Glasshouse(each(Night.all))
+  expect house.props.all(pram => rests_on_floor(pram, house.garden))
+}
+
+test "from anywhere in the set, a hat or a pram that's sent any way comes to rest on the floor" (
+  night: Night,
+  is_pram: Bool,
+  seed: u32,
+) {
+  var house = Glasshouse { ..Glasshouse(night), crowd: Crowd([]) }
+  var luck = random.new(seed), happenings = List<Happening>()
+  garden = copy house.garden
+  anywhere = xy(luck.float() * (garden.length + 300.0), luck.float() * 1000.0 - 500.0)
+  in_a_bed = garden.beds[luck.below(garden.beds.size)].center + toward(luck.float() * tau) * 30.0
+  house.props = []
+  for place in [anywhere, in_a_bed, xy(100, anywhere.y), xy(garden.length, anywhere.y)] {
+    velocity = toward(luck.float() * tau) * (7.0 + luck.float() * 330.0)
+    house.props.push(Prop { kind: if is_pram { :pram(3) } else { :hat(:vicar) }, place, velocity })
+  }
+
+  while house.tick < 120 * 120 and house.props.any(prop => prop.is_rolling()) {
+    house.advance(edit happenings)
+  }
+
+  expect house.props.filter(prop => not rests_on_floor(prop, garden)) == []
 }
