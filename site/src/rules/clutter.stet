@@ -4,6 +4,9 @@ import ./ticks { tick_seconds }
 import ./vector { Vector, toward, turned, xy }
 import ./visitor { Visitor, Who }
 
+// In centimeters a second.
+const sliding_speed = 60.0
+
 // A pram is parked until the nanny with that ticket faints.
 pub type Kind = hat(owner: Who) | pram(ticket: Int)
 
@@ -41,4 +44,8 @@ pub fn Prop.roll(edit self, garden: Garden) {
   @velocity = toward(turned(heading.angle(), way.angle(), 6.0 * tick_seconds)) * speed
   @place += @velocity * tick_seconds
   @rolled += speed * tick_seconds
+
+  // Once it has slowed down, it slides off whatever isn't the floor.
+  if @velocity.length() > sliding_speed { return }
+  if garden.way_to_floor(@place) is some(downhill) { @velocity = downhill * sliding_speed }
 }

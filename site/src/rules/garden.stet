@@ -12,6 +12,13 @@ pub const fan_radius = 230.0
 // The stink starts to go round a bed from here, since it needs room to turn.
 const bed_berth = 150.0
 
+// Where the open floor ends.
+const floor_back = wall_foot + 50.0
+const floor_front = 420.0
+const flower_clearance = 200.0
+const compost_clearance = 70.0
+const bed_clearance = 90.0
+
 // A round bed with one tall plant in it.
 pub data Bed { center: Vector, plant: Plant }
 pub type Plant = palm | cactus | fern
@@ -65,6 +72,20 @@ pub spec fn is_floor(garden: Garden, place: Vector) -> Bool {
   wall_foot + 50.0 <= place.y <= 420.0
     and 200.0 <= place.x <= garden.length - 70.0
     and not any bed in garden.beds { bed.center.distance_to(place) < 90.0 }
+}
+
+// The way to the open floor, or none from a place that's on it.
+pub fn Garden.way_to_floor(self, place: Vector) -> Vector? {
+  if not (floor_back <= place.y <= floor_front) {
+    return if place.y < 0.0 { xy(0, 1) } else { xy(0, -1) }
+  }
+
+  if not (flower_clearance <= place.x <= @length - compost_clearance) {
+    return if place.x < flower_clearance { xy(1, 0) } else { xy(-1, 0) }
+  }
+
+  bed = try @beds.first_where(it => it.center.distance_to(place) < bed_clearance)
+  if place.y < bed.center.y { xy(0, -1) } else { xy(0, 1) }
 }
 
 // The nearest direction to `wish` that doesn't lead into the glass or a bed.
