@@ -185,7 +185,8 @@ dialog p { color: inherit; }
 .route .compost { fill: #8a6248; }
 .route .flower { fill: var(--frill); }
 .route .standing { fill: #a79cc4; }
-.route :is(.fallen, .rival, .player) { stroke: var(--cream); stroke-width: 14; }
+.route .fallen { stroke: #655b8a; stroke-width: 20; stroke-linecap: round; }
+.route :is(.rival, .player) { stroke: var(--cream); stroke-width: 14; }
 
 @keyframes boil {
   33% { rotate: 1.3deg; }

@@ -1,6 +1,6 @@
 import test_tabs { css, open_blank_tab, open_tab, role, wait }
 import ./playing {
-  check_card_fits, gauges, number_in, player_place, start_first_night, start_later_night,
+  check_card_fits, gauges, player_place, start_first_night, start_later_night, victim_place,
 }
 
 with test_tabs
@@ -39,7 +39,7 @@ test "the first nose shows on the gauges and on the map" {
   // Each of the 18 noses takes a 54th of the lump, and 96 × 53 / 54 is 94.2.
   expect gauges(tab) == ["51 s", "94 cm", "1 goal 10"]
   expect tab.count(css(".standing")) == 17 and tab.count(css(".fallen")) == 1
-  expect number_in(tab, ".fallen", "cy") == 0.0
+  expect victim_place(tab).y == 0.0
   expect tab.attribute(css("polyline"), "points")?.starts_with("0,0 32,0 64,0 ") == true
 }
 
@@ -49,7 +49,7 @@ test "Lady Ptarmigan's purple coat is painted on the road, where she fell" {
   wait(7s)
 
   // The middle of the window is about 130 cm ahead of the stink, and a centimeter is 0.9 pixels.
-  x = 640.0 + 0.9 * (number_in(tab, ".fallen", "cx") - player_place(tab).x - 130.0)
+  x = 640.0 + 0.9 * (victim_place(tab).x - player_place(tab).x - 130.0)
   color = tab.color_at(css("canvas"), x, 454.0)
   expect color.r > 150 and color.b > color.g + 60
 }

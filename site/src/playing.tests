@@ -32,6 +32,18 @@ pub fn player_place(tab: BrowserTab) -> Vector {
   xy(number_in(tab, ".hud .player", "cx"), number_in(tab, ".hud .player", "cy"))
 }
 
+// Where the map shows the only visitor who has fainted.
+pub fn victim_place(tab: BrowserTab) -> Vector {
+  shift = tab.attribute(css(".hud .fallen"), "transform") else panic("the cross has no place")
+  numbers = shift
+    .replace("translate(", "")
+    .replace(")", "")
+    .split(' ')
+    .list()
+    .filter_map(it => it.to_float())
+  xy(numbers[0], numbers[1])
+}
+
 pub fn gauges(tab: BrowserTab) -> List<Text> { tab.texts(css(".gauges dd")) }
 
 fn is_inside(inner: BoundingBox, outer: BoundingBox) -> Bool {

@@ -4,7 +4,7 @@ import ./clay { Clay }
 import ./faces { skin_of }
 import ./shot { Mold, Shot }
 
-pub table coat_of(who: Who) -> Literal {
+table coat_of(who: Who) -> Literal {
   :dowager   => "#b476d6"
   :colonel   => "#d9a441"
   :vicar     => "#343550"

@@ -1,6 +1,5 @@
 // The whole hall at a glance: the route, the queue, and where everyone has got to.
 import ../art/beetles { shell_of }
-import ../art/wardrobe { coat_of }
 import ../rules/game { Game }
 import ../rules/trail { Trail }
 import ./words { road_width }
@@ -29,12 +28,10 @@ pub view RouteMap(game: Game) {
       <circle class="standing" cx={visitor.nose().x.round()} cy={visitor.nose().y.round()} r="32"/>
     }
     for body in game.house.crowd.fallen key body.visitor.ticket {
-      <circle
+      <path
         class="fallen"
-        cx={body.belly.x.round()}
-        cy={body.belly.y.round()}
-        r="40"
-        fill={coat_of(body.visitor.who)}
+        d="M-30 -30L30 30M-30 30L30 -30"
+        transform="translate({body.belly.x.round()} {body.belly.y.round()})"
       />
     }
     if game.race is some(race) and game.stage is not :over(_) {

@@ -39,3 +39,16 @@ test "the map keeps every swerve, and the rivals line up ahead of the player on 
     expect route.any(point => point.distance_to(rival) < 30.0)
   }
 }
+
+test "on the map, the fallen differ from every beetle in shape, and are smaller" {
+  set_time_limit(180s)
+  tab = start_later_night(:first)
+  tab.key_down("right")
+  expect becomes_true(30s, () => tab.is_visible("You’re a beetle! 1"))
+  tab.key_up("right")
+  wait(4s)
+  crosses = tab.bounding_boxes(css("path.fallen"))
+  discs = tab.bounding_boxes(css("circle:is(.rival, .player)"))
+  expect crosses.size == 7 and discs.size == 5
+  expect crosses.all(cross => discs.all(disc => 3.0 < cross.width < 0.7 * disc.width))
+}
