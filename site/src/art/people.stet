@@ -54,7 +54,7 @@ pub fn draw_reeling(shot: Shot, visitor: Visitor, seconds: F64) {
 // Where a visitor and their shadow are, as `fall` goes from 0 to 1.
 fn topple(body: Fallen, fall: F64) -> (Vector, Vector) {
   place = body.visitor.waist().mixed(body.belly, fall) - xy(0, 40.0 * (fall * pi).sin())
-  (place, body.belly + xy(5, 9))
+  (place, body.visitor.place.mixed(body.belly + xy(5, 9), fall))
 }
 
 // `squash` is 1 just after a beetle has bounced off them.
@@ -63,7 +63,7 @@ pub fn draw_fallen(shot: Shot, body: Fallen, seconds: F64, squash: F64) {
   (place, shadow) = topple(body, fall)
   landing = (1.0 - (seconds - reeling_seconds - toppling_seconds) * 2.0).clamp(0.0, 1.0)
   wobble = 0.26 * max(squash, landing) * (shot.time * 26.0).cos() + 0.025 * (shot.time * 3.0).sin()
-  shot.glow(shadow, xy(66, 70), "18 8 34", 0.6)
+  shot.glow(shadow, xy(50, 21).mixed(xy(66, 70), fall), "18 8 34", 0.6)
   shot.at(
     place,
     () => {
