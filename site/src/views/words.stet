@@ -45,7 +45,9 @@ pub fn hint(game: Game) -> Text {
     says_dash == not can_trot_home(game)
   }
 
-  claim if says_dash { game.stage == :racing }
+  // That outranks every other hint, and is only ever said during the race.
+  claim says_dash
+    == (game.stage == :racing and game.race is some(race) and race.player.to_go > trot * game.bloom)
 
   is_early = game.stage_ticks < 5 * ticks_per_second
   match game.stage {
