@@ -1,5 +1,5 @@
 // The hats and prams that get away from their owners.
-import ./garden { Garden }
+import ./garden { Garden, is_floor }
 import ./ticks { tick_seconds }
 import ./vector { Vector, toward, turned, xy }
 import ./visitor { Visitor, Who }
@@ -35,6 +35,12 @@ pub fn Prop.radius(self) -> F64 {
 
 // A hat soon settles, but a pram is still trundling when the beetles come back.
 pub fn Prop.roll(edit self, garden: Garden) {
+  claim if old @is_rolling() {
+    @is_rolling() or is_floor(garden, @place)
+  } else {
+    identical(self, old self)
+  }
+
   if not @is_rolling() { return }
   is_in_compost = @place.x > garden.length - 260.0
   friction = if @kind is :pram(_) and not is_in_compost { 0.13 } else { 1.5 }
@@ -47,5 +53,9 @@ pub fn Prop.roll(edit self, garden: Garden) {
 
   // Once it has slowed down, it slides off whatever isn't the floor.
   if @velocity.length() > sliding_speed { return }
-  if garden.way_to_floor(@place) is some(downhill) { @velocity = downhill * sliding_speed }
+  if garden.way_to_floor(@place) is some(downhill) {
+    @velocity = downhill * sliding_speed
+    prove @velocity.dot(@velocity) == sliding_speed * sliding_speed
+    prove @is_rolling()
+  }
 }

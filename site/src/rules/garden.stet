@@ -76,6 +76,8 @@ pub spec fn is_floor(garden: Garden, place: Vector) -> Bool {
 
 // The way to the open floor, or none from a place that's on it.
 pub fn Garden.way_to_floor(self, place: Vector) -> Vector? {
+  claim (result is none) == is_floor(self, place)
+
   if not (floor_back <= place.y <= floor_front) {
     return if place.y < 0.0 { xy(0, 1) } else { xy(0, -1) }
   }
