@@ -4,7 +4,7 @@
 // The steering works in floats, and only proposes a stride. The distance is a whole number of
 // hairs, and every tick takes some off it, which is what lets us prove that the course can be
 // finished.
-import ./ticks { tick_seconds, ticks_per_second }
+import ./ticks { hundredths_of, tick_seconds, ticks_per_second }
 import ./trail { Trail, leads_to, step_cm, step_length }
 import ./vector { Vector, toward, turn_between, turned }
 
@@ -46,6 +46,8 @@ pub data Beetle {
   // The ticks that it has left in the air, or on its back.
   flight: Int = 0,
   tumble: Int = 0,
+  // The ticks that it has raced for, which is its time once it's home.
+  ticks: Int = 0,
 }
 
 // `lead` is its head start, in steps.
@@ -58,6 +60,15 @@ pub fn Beetle.new(breed: Breed, trail: Trail, lead: Int = 0, lane: F64 = 0.0) ->
 pub fn Beetle.is_home(self) -> Bool { @to_go <= 0 }
 pub fn Beetle.distance(self) -> F64 { F64(@to_go) / F64(hairs_per_cm) }
 pub fn Beetle.is_on_its_feet(self) -> Bool { @flight == 0 and @tumble == 0 and not @is_home() }
+
+// In hundredths of a second.
+pub fn Beetle.time(self) -> Int { hundredths_of(@ticks) }
+
+pub fn Beetle.meters_to_go(self) -> Int {
+  claim (result - 1) * 10_000 < @to_go <= result * 10_000
+
+  @to_go.ceil_div(100 * hairs_per_cm)
+}
 
 pub fn Beetle.place(self, trail: Trail) -> Vector {
   // It's on the trail at the distance that it has left to go, and its lane to one side.
@@ -87,6 +98,7 @@ pub fn Beetle.run(edit self, trail: Trail, wish: Vector?, wind: Vector) {
     (@tumble > 0) == (@lane.abs() > trail.lump.width() / 2.0 + 15.0)
   }
 
+  @ticks += 1
   if @tumble > 0 {
     @lie_and_kick(trail)
     @stride(0.0, crawl)

@@ -155,6 +155,15 @@ pub fn Game.advance(edit self, wish: Vector?, edit happenings: List<Happening>) 
     }
   }
 
+  // A beetle's clock starts from nothing, and counts each tick of the race until it's home.
+  claim if old @stage == :seeping and @stage == :hatching and @race is some(race) {
+    race.player.ticks == 0 and every rival in race.rivals { rival.ticks == 0 }
+  }
+
+  claim if old @stage == :racing and old @race is some(before) and @race is some(race) {
+    race.player.ticks == before.player.ticks + 1
+  }
+
   // The player's place is one behind each rival that's home already, and an ending is final.
   claim if @stage is :over(:home(position)) and old @stage == :racing {
     @race is some(race) and position == 1 + race.rivals.count(rival => rival.to_go <= 0)

@@ -124,6 +124,20 @@ test "a late stink's four seconds pay for three falls, and earn it nothing" {
   expect tally_of(game)?.seconds_spare == 0 and tally_of(game)?.score() == 100
 }
 
+test "five falls leave a late stink's beetle 2 m from home" {
+  var game = late_stink()
+  fall_off(edit game, 5)
+  come_home(edit game, hands_off)
+  expect game.stage == :over(:collapsed) and game.race?.player.meters_to_go() == 2
+}
+
+test "each beetle's clock stops when it's home" {
+  var game = played(:first, straight, hands_off)
+  hold(edit game, none, ticks_per_second)
+  expect game.race?.player.time() == 2177
+  expect game.race?.rivals.map(rival => rival.time()) == [1220, 1295, 1369, 1470]
+}
+
 test "a bloom with time to trot home and four seconds more is given nothing" {
   expect played(:first, straight, hands_off).reprieve == 0
 }

@@ -29,6 +29,7 @@ test "a late stink that trots home is only alarmed by the bloom's last ten secon
 
   expect alarms(tab) == ["Bloom"] and not is_told_to_dash(tab)
   expect becomes_true(12s, () => tab.is_visible("Home at last."))
+  expect tab.is_visible("You raced it in 33.30 s.")
   expect tab.texts(css(".tally div"))[2..]
     == ["5th beetle home 100", "0 s to spare (extra time doesn’t count) 0", "Score best 100 100"]
   check_card_fits(tab)
@@ -51,6 +52,7 @@ test "the hint and the Bloom gauge warn of a doomed trot, until a dash or the co
   } else {
     expect becomes_true(35s, () => tab.is_visible("The bloom collapsed."))
     expect not is_told_to_dash(tab) and tab.stored(:local, "album") == album
+    expect tab.is_visible("You were 2 m from home. Dash when the hint says so.")
     check_card_fits(tab)
   }
 }

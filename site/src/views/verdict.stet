@@ -8,7 +8,7 @@ import ../rules/score { Tally, tally_of }
 import ../saved
 import ./route_map { RouteMap }
 import ./title { Rosette }
-import ./words { ordinal, road_width }
+import ./words { ordinal, race_time, road_width }
 
 pub view Verdict(game: Game) {
   live tally = tally_of(game)
@@ -53,6 +53,7 @@ view Homecoming(game: Game, tally: Tally) {
     <p>
       "You laid {(game.trail.length() / 100.0).to_fixed(0)} m of stink, {road_width(game)} cm wide."
     </p>
+    if game.race is some(race) { <p>"You raced it in " <b>{race_time(race.player.time())}</b> "."</p> }
   </hgroup>
   <RouteMap game={game}/>
   <dl class="tally">
@@ -93,10 +94,11 @@ view Mishap(game: Game) {
       <p>"There’s only one lump a night, and it ran out. Try fewer swerves, or fewer noses."</p>
     } else {
       <h2>"The bloom collapsed."</h2>
-      if game.race is none {
-        <p>"The beetles never caught a whiff. They’re in the compost, at the far right."</p>
-      } else {
+      if game.race is some(race) {
+        <p>"You were {race.player.meters_to_go()} m from home. Dash when the hint says so."</p>
         <p>"Falling off costs time. Let go before a hairpin, and your beetle trots round it."</p>
+      } else {
+        <p>"The beetles never caught a whiff. They’re in the compost, at the far right."</p>
       }
     }
   </hgroup>

@@ -44,6 +44,7 @@ test "a straight night is raced on its own trail, won, added up and remembered" 
 
   // Seven of the lump's 54 pinches are gone, which leaves 96 × 47 / 54 cm over the bare 40 m.
   expect tab.is_visible("You laid 40 m of stink, 83 cm wide.")
+  expect tab.is_visible("You raced it in 9.94 s.")
   expect tab.texts(css(".tally div")) == [
     "7 of 18 fainted 700",
     "Longest chain: 4 200",
