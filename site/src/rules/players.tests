@@ -1,5 +1,6 @@
 // Stand-ins for people, which other tests use to play whole nights.
 import math { tau }
+import ./attempt { Attempt }
 import ./game { Game, opening_ticks }
 import ./happening { Happening }
 import ./night { Night }
@@ -30,6 +31,28 @@ pub fn played(night: Night, out: fn(Game) -> Vector?, back: fn(Game) -> Vector?)
   game
 }
 
+// Plays an attempt on, with a new wish in every tick, for as long as `goes_on`.
+pub fn steer_while(edit attempt: Attempt, goes_on: fn(Game) -> Bool, steer: fn(Game) -> Vector?) {
+  while attempt.game.stage is not :over(_) and goes_on(attempt.game) {
+    wish = steer(attempt.game)
+    _ = attempt.advance(wish)
+  }
+}
+
+// A new course, at its first countdown.
+pub fn laid(night: Night, steer: fn(Game) -> Vector?, id: Str = "a course") -> Attempt {
+  var attempt = Attempt(night, id)
+  steer_while(edit attempt, game => game.race is none, steer)
+  attempt
+}
+
+pub fn raced(take attempt: Attempt, steer: fn(Game) -> Vector?) -> Attempt {
+  steer_while(edit attempt, _ => true, steer)
+  attempt
+}
+
+pub fn again(attempt: Attempt) -> Attempt { attempt.rematch() else panic("it has no course") }
+
 // Holds left for the first 12 seconds of night 1, and then right until the countdown.
 pub fn late_stink() -> Game {
   var game = Game(:first)
@@ -52,6 +75,7 @@ pub fn fall_off(edit game: Game, times: Int) {
 fn by_keys(way: Vector) -> Vector { toward((way.angle() / tau * 8.0).round() * tau / 8.0) }
 
 pub fn straight(_game: Game) -> Vector? { xy(1, 0) }
+pub fn homeward(_game: Game) -> Vector? { xy(-1, 0) }
 pub fn hands_off(_game: Game) -> Vector? { none }
 
 // Goes for the next nose that's still ahead.

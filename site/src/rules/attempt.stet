@@ -1,0 +1,87 @@
+// One go at a night, or one rematch. It notes the player's steering, so that it can be played
+// again.
+import ./course { Course }
+import ./game { Game }
+import ./happening { Happening }
+import ./night { Night }
+import ./replay { Steering, play_tick, replay, replayed, ticked }
+import ./vector { Vector }
+
+pub type Attempt {
+  pub readonly game: Game,
+  pub readonly is_rematch: Bool,
+  // Its way out grows until the beetles are found.
+  pub readonly course: Course,
+  // The game as it was then, and how it has been steered since.
+  countdown: Frozen<Game>? = none,
+  steering: Steering = [],
+}
+  // A course's way out leads to its countdown, and a race's steering to where the race has got to.
+  claim if @countdown is some(start) {
+    identical(start.value, replayed(Game(@course.night), @course.way_out))
+      and start.stage == :hatching
+      and (@game.stage is :over(_) or identical(@game, replayed(start.value, @steering)))
+  } else {
+    @game.stage is :over(_) or identical(@game, replayed(Game(@course.night), @course.way_out))
+  }
+
+// A night from its beginning, on which the course called `id` may be laid.
+pub fn Attempt.new(night: Night, id: Str) -> Attempt {
+  claim identical(result.game, Game(night)) and not result.is_rematch
+
+  Attempt { game: Game(night), is_rematch: false, course: Course { id, night, way_out: [] } }
+}
+
+// Lays a course again, and starts at its countdown. It's none if the way out doesn't lead there.
+pub fn rematch_on(course: Course) -> Attempt? {
+  spec laid = replayed(Game(course.night), course.way_out)
+  claim (result is not none) == (laid.stage == :hatching)
+  claim if result is some(again) {
+    again.is_rematch and identical(again.course, course) and identical(again.game, laid)
+  }
+
+  start = replay(Game(course.night), course.way_out)
+  if start.stage == :hatching { rematch_from(course, Frozen.of(start)) } else { none }
+}
+
+// The same for this attempt's course, without the wait. It's none until the beetles are found.
+pub fn Attempt.rematch(self) -> Attempt? {
+  claim (result is none) == (@countdown is none)
+  claim if result is not none { identical(result, rematch_on(@course)) }
+
+  rematch_from(@course, try @countdown)
+}
+
+fn rematch_from(course: Course, start: Frozen<Game>) -> Attempt {
+  proved require identical(start.value, replayed(Game(course.night), course.way_out))
+  proved require start.stage == :hatching
+
+  Attempt { game: start.value, is_rematch: true, course, countdown: start }
+}
+
+// Plays one tick, and returns what happened in it.
+pub fn Attempt.advance(edit self, wish: Vector?) -> List<Happening> {
+  // Only the game and the steering decide what happens next, and what's heard.
+  claim identical((@game, result), ticked(old @game, wish))
+  claim @is_rematch == old @is_rematch
+
+  // A rematch goes back to the very tick when the beetles were found.
+  claim if old @countdown is none and old @game.stage == :seeping and @game.stage == :hatching {
+    @countdown is some(start) and identical(start.value, @game)
+  }
+
+  claim if old @countdown is not none {
+    identical(@countdown, old @countdown) and identical(@course, old @course)
+  }
+
+  if @game.stage is :over(_) { return play_tick(edit @game, wish) }
+  happenings = play_tick(edit @game, wish)
+  if @countdown is none {
+    @course.way_out.push(wish)
+    if @game.stage == :hatching { @countdown = Frozen.of(@game) }
+  } else {
+    @steering.push(wish)
+  }
+
+  happenings
+}

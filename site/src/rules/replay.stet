@@ -1,0 +1,35 @@
+// A night has no luck in it, so the same steering always plays it the same way. That's how a course
+// is laid again for a rematch, and how a ghost repeats a run.
+import ./game { Game }
+import ./happening { Happening }
+import ./vector { Vector }
+
+// The player's wish in each tick.
+pub type Steering = List<Vector?>
+
+// Plays one tick, and returns what happened in it.
+pub fn play_tick(edit game: Game, wish: Vector?) -> List<Happening> {
+  var happenings = List<Happening>()
+  game.advance(wish, edit happenings)
+  happenings
+}
+
+// The game after a tick, and what happened in it.
+pub spec fn ticked(game: Game, wish: Vector?) -> (Game, List<Happening>) {
+  var next = game
+  happenings = play_tick(edit next, wish)
+  (next, happenings)
+}
+
+pub spec fn replayed(start: Game, steering: [Vector?]) -> Game {
+  if steering.is_empty() { return start }
+  ticked(replayed(start, steering[..steering.size - 1]), steering[steering.size - 1]).0
+}
+
+pub fn replay(start: Game, steering: [Vector?]) -> Game {
+  claim identical(result, replayed(start, steering))
+
+  var game = start
+  for wish in steering { _ = play_tick(edit game, wish) }
+  game
+}
