@@ -105,7 +105,7 @@ dialog p { color: inherit; }
 }
 
 /* In a low window, the score goes beside the map and the rosettes. */
-@media (min-width: 560px) and (max-height: 560px) {
+@media (min-width: 560px) and (max-height: 700px) {
   dialog.verdict:has(.tally) { display: grid; grid-template-columns: 9fr 10fr; align-items: center; gap: 10px 22px; width: min(40rem, 100vw - 24px); padding: 14px 22px 18px; }
   dialog.verdict:has(.tally) > * { margin: 0; }
   .verdict :is(hgroup, .choices) { grid-column: span 2; }

@@ -33,7 +33,7 @@ fn press_key(event: KeyEvent) {
   match shortcut_of(event) {
     some(_) if event.repeat => {}
     some(:pause) => if play.mode == :paused { play.resume() } else { play.pause() }
-    some(:restart) => play.begin(play.game.night)
+    some(:restart) => play.restart()
     none => if controls.is_steering_key(event) { event.prevent_default() }
   }
 }
@@ -41,7 +41,7 @@ fn press_key(event: KeyEvent) {
 view Page() {
   <main class="light" on.keydown={press_key(event)} on.keyup={controls.lift_key(event)}>
     <Screen/>
-    if play.mode == :title { <Title/> } else { <Hud game={play.game}/> }
+    if play.mode == :title { <Title/> } else { <Hud game={play.attempt.game}/> }
     <div class="tools">
       if play.is_steerable {
         <button aria-label="Pause" on.click={play.pause()}><Icon name={icons.pause}/></button>
@@ -51,7 +51,7 @@ view Page() {
       </button>
     </div>
     if play.mode == :paused { <PauseCard on.keydown={press_key(event)}/> }
-    if play.is_verdict_due { <Verdict game={play.game}/> }
+    if play.is_verdict_due { <Verdict attempt={play.attempt}/> }
   </main>
 }
 

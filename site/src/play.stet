@@ -1,7 +1,9 @@
 // The night that's being played.
+import page
 import ./art/camera { Camera, camera_for }
 import ./art/effects { Recent, effect_seconds }
 import ./controls
+import ./rules/attempt { Attempt }
 import ./rules/game { Game }
 import ./rules/happening { Happening }
 import ./rules/night { Night }
@@ -18,41 +20,52 @@ const poster_camera = Camera { focus: xy(400, -90), zoom: 1.0 }
 const earshot = 800.0
 
 pub var mode = Mode.title
-pub var game = poster()
+pub var attempt = poster()
 pub var camera = poster_camera
 pub var recents = List<Recent>()
 
-pub live is_steerable = @mode == :playing and @game.stage is not :over(_)
+pub live is_steerable = @mode == :playing and @attempt.game.stage is not :over(_)
 
 // The verdict waits a moment, so that the ending can be seen.
-pub live is_verdict_due = @game.stage is :over(_) and @game.stage_ticks > ticks_per_second * 3 / 2
+pub live is_verdict_due =
+  @attempt.game.stage is :over(_) and @attempt.game.stage_ticks > ticks_per_second * 3 / 2
 
 // Time that has passed on the screen but not yet in the game. It's rounded to the nearest tick, so
 // that frames of nearly the same length get the same number of ticks.
 var seconds_owed = 0.0
 
 // The title screen is a still from the first night, just after the first nose.
-fn poster() -> Game {
-  var still = Game(:first), happenings = List<Happening>()
-  while happenings.is_empty() and still.stage is not :over(_) {
-    still.advance(xy(1, 0.9 * (still.place().x / 52.0).sin()), edit happenings)
+fn poster() -> Attempt {
+  var still = Attempt(:first, "poster"), happenings = List<Happening>()
+  while happenings.is_empty() and still.game.stage is not :over(_) {
+    happenings = still.advance(xy(1, 0.9 * (still.game.place().x / 52.0).sin()))
   }
 
-  for _ in 0..ticks_per_second / 5 { still.advance(xy(0, -1), edit happenings) }
+  for _ in 0..ticks_per_second / 5 { _ = still.advance(xy(0, -1)) }
   still
 }
 
 pub fn show_title() {
   @mode = :title
-  @game = poster()
+  @attempt = poster()
   @camera = poster_camera
   @recents = []
 }
 
-pub fn begin(night: Night) {
+pub fn begin(night: Night) { start(Attempt(night, page.uuid())) }
+
+pub fn race_again() {
+  start(@attempt.rematch() else panic("only a course is raced again"))
+}
+
+pub fn restart() {
+  if @attempt.is_rematch { race_again() } else { begin(@attempt.game.night) }
+}
+
+fn start(take fresh: Attempt) {
   @mode = :playing
-  @game = Game(night)
-  @camera = camera_for(@game)
+  @attempt = fresh
+  @camera = camera_for(@attempt.game)
   @recents = []
   controls.forget_pointer()
   enter_stage()
@@ -76,29 +89,29 @@ task pause_when_away {
 }
 
 task play_tuba {
-  run while @mode == :playing and @game.stage is :seeping | :racing
+  run while @mode == :playing and @attempt.game.stage is :seeping | :racing
 
   var beat = 0
   loop {
     sound.play_beat(beat)
     beat += 1
-    await sleep(if @game.stage == :racing { 150ms } else { 240ms })
+    await sleep(if @attempt.game.stage == :racing { 150ms } else { 240ms })
   }
 }
 
 pub fn run_frame(seconds: F64, window: Vector) {
   if @mode != :playing { return }
-  player = @camera.frame(window).pixel_of(@game.place())
-  wish = controls.wish(player, @game.race is not none)
+  player = @camera.frame(window).pixel_of(@attempt.game.place())
+  wish = controls.wish(player, @attempt.game.race is not none)
   var happenings = List<Happening>()
   @seconds_owed += seconds
   while @seconds_owed > tick_seconds / 2.0 {
-    @game.advance(wish, edit happenings)
+    happenings.append(@attempt.advance(wish))
     @seconds_owed -= tick_seconds
-    if @game.stage_ticks == 0 { enter_stage() }
+    if @attempt.game.stage_ticks == 0 { enter_stage() }
   }
 
-  @camera.follow(@game, seconds)
+  @camera.follow(@attempt.game, seconds)
   for edit recent in @recents { recent.seconds += seconds }
   @recents.retain(recent => recent.seconds < effect_seconds)
   for happening in happenings { notice(happening) }
@@ -111,6 +124,6 @@ fn notice(take happening: Happening) {
 }
 
 fn enter_stage() {
-  sound.play_stage(@game.stage)
-  if @game.stage is :over(:home(_)) { saved.record(@game) }
+  sound.play_stage(@attempt.game.stage)
+  if @attempt.tally() is not none { saved.record(@attempt.game) }
 }

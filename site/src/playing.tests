@@ -1,5 +1,5 @@
 // What the page tests share.
-import test_tabs { BoundingBox, BrowserTab, css, open_blank_tab, open_tab }
+import test_tabs { BoundingBox, BrowserTab, becomes_true, css, open_blank_tab, open_tab, wait }
 import ./rules/night { Night }
 import ./rules/vector { Vector, xy }
 
@@ -22,6 +22,40 @@ pub fn start_later_night(night: Night) -> BrowserTab {
   tab.click("Start night {night.number()}")
   tab
 }
+
+// The title screen, in a small window.
+pub fn small_tab() -> BrowserTab {
+  tab = open_tab("/")
+  tab.resize(700, 500)
+  tab.set_frame_rate(4)
+  tab
+}
+
+// Holds right until the countdown's last second.
+pub fn lay_straight(tab: BrowserTab) {
+  tab.key_down("right")
+  wait(15s)
+  expect becomes_true(40s, () => tab.is_visible("You’re a beetle! 1"))
+  tab.key_up("right")
+}
+
+// Holds left for the first 12 seconds of the way out, and then right.
+pub fn lay_late(tab: BrowserTab) {
+  tab.key_down("left")
+  wait(14s)
+  tab.key_up("left")
+  lay_straight(tab)
+}
+
+pub fn await_card(tab: BrowserTab) { expect becomes_true(150s, () => tab.is_visible(css(".verdict"))) }
+
+pub fn dash_home(tab: BrowserTab) {
+  tab.key_down("left")
+  await_card(tab)
+  tab.key_up("left")
+}
+
+pub fn choices(tab: BrowserTab) -> List<Text> { tab.texts(css("dialog button")) }
 
 pub fn number_in(tab: BrowserTab, selector: Str, attribute: Str) -> F64 {
   tab.attribute(css(selector), attribute)?.to_float() else panic("that attribute isn't a number")
@@ -61,7 +95,7 @@ pub fn shows_whole_card(tab: BrowserTab) -> Bool {
 // Tries the open card in windows of every shape, and ends in the tests' usual small one.
 pub fn check_card_fits(tab: BrowserTab) {
   for (width, height) in [
-    (844, 390), (667, 375), (932, 430), (360, 700), (1024, 560), (1024, 561), (700, 500),
+    (844, 390), (667, 375), (932, 430), (360, 700), (1024, 560), (1024, 561), (1024, 700), (1024, 701), (700, 500),
   ] {
     tab.resize(width, height)
     expect shows_whole_card(tab)

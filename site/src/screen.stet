@@ -33,7 +33,7 @@ fn run_frames(canvas: HTMLCanvasElement) {
     size = xy(F64(max(width, 1)), F64(max(height, 1)))
     fit(canvas, size)
     play.run_frame((now - last_frame).clamp(0.0, longest_frame_ms) / 1000.0, size)
-    draw_scene(pen, play.camera.frame(size), play.game, play.recents, wobble_time(now))
+    draw_scene(pen, play.camera.frame(size), play.attempt.game, play.recents, wobble_time(now))
     last_frame = now
   }
 }

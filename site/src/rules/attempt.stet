@@ -5,6 +5,7 @@ import ./game { Game }
 import ./happening { Happening }
 import ./night { Night }
 import ./replay { Steering, play_tick, replay, replayed, ticked }
+import ./score { Tally, tally_of }
 import ./vector { Vector }
 
 pub type Attempt {
@@ -22,7 +23,8 @@ pub type Attempt {
       and start.stage == :hatching
       and (@game.stage is :over(_) or identical(@game, replayed(start.value, @steering)))
   } else {
-    @game.stage is :over(_) or identical(@game, replayed(Game(@course.night), @course.way_out))
+    @steering.is_empty()
+      and (@game.stage is :over(_) or identical(@game, replayed(Game(@course.night), @course.way_out)))
   }
 
 // A night from its beginning, on which the course called `id` may be laid.
@@ -31,6 +33,8 @@ pub fn Attempt.new(night: Night, id: Str) -> Attempt {
 
   Attempt { game: Game(night), is_rematch: false, course: Course { id, night, way_out: [] } }
 }
+
+pub fn Attempt.has_course(self) -> Bool { @countdown is not none }
 
 // Lays a course again, and starts at its countdown. It's none if the way out doesn't lead there.
 pub fn rematch_on(course: Course) -> Attempt? {
@@ -46,7 +50,7 @@ pub fn rematch_on(course: Course) -> Attempt? {
 
 // The same for this attempt's course, without the wait. It's none until the beetles are found.
 pub fn Attempt.rematch(self) -> Attempt? {
-  claim (result is none) == (@countdown is none)
+  claim (result is not none) == @has_course()
   claim if result is not none { identical(result, rematch_on(@course)) }
 
   rematch_from(@course, try @countdown)
@@ -84,4 +88,12 @@ pub fn Attempt.advance(edit self, wish: Vector?) -> List<Happening> {
   }
 
   happenings
+}
+
+// What it was worth. A rematch is worth nothing, however it ends.
+pub fn Attempt.tally(self) -> Tally? {
+  claim (result is not none) == (@game.stage is :over(:home(_)) and not @is_rematch)
+  claim if not @is_rematch { result == tally_of(@game) }
+
+  if @is_rematch { none } else { tally_of(@game) }
 }

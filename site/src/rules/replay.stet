@@ -14,8 +14,9 @@ pub fn play_tick(edit game: Game, wish: Vector?) -> List<Happening> {
   happenings
 }
 
-// The game after a tick, and what happened in it.
-pub spec fn ticked(game: Game, wish: Vector?) -> (Game, List<Happening>) {
+// For claims: the game after a tick, and what happened in it. A spec function would have to prove
+// that no tick panics.
+pub fn ticked(game: Game, wish: Vector?) -> (Game, List<Happening>) {
   var next = game
   happenings = play_tick(edit next, wish)
   (next, happenings)
@@ -30,6 +31,10 @@ pub fn replay(start: Game, steering: [Vector?]) -> Game {
   claim identical(result, replayed(start, steering))
 
   var game = start
-  for wish in steering { _ = play_tick(edit game, wish) }
+  for tick, wish in steering {
+    invariant identical(game, replayed(start, steering[..tick]))
+    _ = play_tick(edit game, wish)
+  }
+
   game
 }

@@ -2,6 +2,8 @@ import widgets/dialog
 import ../play
 
 pub view PauseCard(...dialog) {
+  live what = if play.attempt.is_rematch { "rematch" } else { "night" }
+
   <dialog.Dialog class="slab" aria-label="Paused" on.close={play.resume()} ...>
     <h2>"Holding your breath"</h2>
     <p>
@@ -14,10 +16,10 @@ pub view PauseCard(...dialog) {
       "hold the mouse button, hold the arrows or drag to dash that way. Let go before a hairpin, "
       "and your beetle trots round it safely. Bellies are ramps."
     </p>
-    <p><kbd>"P"</kbd>" or "<kbd>"Esc"</kbd>" pauses, and "<kbd>"R"</kbd>" restarts the night."</p>
+    <p><kbd>"P"</kbd>" or "<kbd>"Esc"</kbd>" pauses, and "<kbd>"R"</kbd>" restarts the {@what}."</p>
     <div class="choices">
       <button class="primary" autofocus on.click={play.resume()}>"Carry on"</button>
-      <button on.click={play.begin(play.game.night)}>"Restart"</button>
+      <button on.click={play.restart()}>"Restart"</button>
       <button on.click={play.show_title()}>"All nights"</button>
     </div>
   </dialog.Dialog>

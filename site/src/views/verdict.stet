@@ -1,41 +1,67 @@
-// The card at the end of a night.
+// The card at the end of a night, or of a rematch.
 import widgets/dialog
 import ../controls
 import ../play
+import ../rules/attempt { Attempt }
 import ../rules/game { Game }
 import ../rules/night { Night }
-import ../rules/score { Tally, tally_of }
+import ../rules/score { Tally }
 import ../saved
 import ./route_map { RouteMap }
 import ./title { Rosette }
 import ./words { ordinal, race_time, road_width }
 
-pub view Verdict(game: Game) {
-  live tally = tally_of(game)
-  live next_night = if @tally is none { none } else { game.night.next() }
-
+pub view Verdict(attempt: Attempt) {
   // The player may still be pressing to dash, so a click beside this card mustn't close it.
   <dialog.AlertDialog
     class="slab verdict"
-    aria-label="The end of the night"
+    aria-label={if attempt.is_rematch { "The end of the rematch" } else { "The end of the night" }}
     on.close={play.show_title()}
     on.keydown={controls.press_key(event)}
   >
-    if @tally is some(tally) {
-      <Homecoming game={game} tally={tally}/>
+    if attempt.tally() is some(tally) {
+      <Homecoming game={attempt.game} tally={tally}/>
+    } else if attempt.game.stage is :over(:home(position)) {
+      <Results attempt={attempt} position={position}/>
     } else {
-      <Mishap game={game}/>
+      <Mishap game={attempt.game}/>
     }
-    <div class="choices">
-      if @next_night is some(night) {
-        <button class="primary" autofocus on.click={play.begin(night)}>"Next night"</button>
-      }
-      <button class.primary={@next_night is none} on.click={play.begin(game.night)}>
-        "Try again"
-      </button>
-      <button on.click={play.show_title()}>"All nights"</button>
-    </div>
+    if attempt.is_rematch {
+      <p class="aside">"A rematch earns no score or rosette, and opens no night."</p>
+      <RematchChoices night={attempt.game.night}/>
+    } else {
+      <NightChoices attempt={attempt}/>
+    }
   </dialog.AlertDialog>
+}
+
+view NightChoices(attempt: Attempt) {
+  live next_night = if attempt.tally() is none { none } else { attempt.game.night.next() }
+
+  <div class="choices">
+    if @next_night is some(night) {
+      <button class="primary" autofocus on.click={play.begin(night)}>"Next night"</button>
+    }
+    <button
+      class.primary={@next_night is none}
+      autofocus={@next_night is none}
+      on.click={play.begin(attempt.game.night)}
+    >
+      "Try again"
+    </button>
+    if attempt.has_course() {
+      <button on.click={play.race_again()}>"Race it again"</button>
+    }
+    <button on.click={play.show_title()}>"All nights"</button>
+  </div>
+}
+
+view RematchChoices(night: Night) {
+  <div class="choices">
+    <button class="primary" autofocus on.click={play.race_again()}>"Race it again"</button>
+    <button on.click={play.begin(night)}>"Lay a new course"</button>
+    <button on.click={play.show_title()}>"All nights"</button>
+  </div>
 }
 
 table greeting(night: Night, position: Int) -> Str {
@@ -53,7 +79,9 @@ view Homecoming(game: Game, tally: Tally) {
     <p>
       "You laid {(game.trail.length() / 100.0).to_fixed(0)} m of stink, {road_width(game)} cm wide."
     </p>
-    if game.race is some(race) { <p>"You raced it in " <b>{race_time(race.player.time())}</b> "."</p> }
+    if game.race is some(race) {
+      <p>"You raced it in " <b>{race_time(race.player.time())}</b> "."</p>
+    }
   </hgroup>
   <RouteMap game={game}/>
   <dl class="tally">
@@ -85,6 +113,13 @@ view Prize(is_won: Bool, children: view()) {
     children()
     if not is_won { <span class="sr-only">" (missed)"</span> }
   </li>
+}
+
+view Results(attempt: Attempt, position: Int) {
+  <hgroup>
+    <h2>{greeting(attempt.game.night, position)}</h2>
+  </hgroup>
+  <RouteMap game={attempt.game}/>
 }
 
 view Mishap(game: Game) {

@@ -72,7 +72,9 @@ test "on a phone that's held sideways, all of a winner's card is in view" {
   expect tab.is_visible("First to the feast!")
   expect tab.is_visible("You laid 40 m of stink, 83 cm wide.")
   expect tab.texts(css(".tally dd")) == ["700", "200", "1,500", "540", "2,940"]
-  expect tab.count(css(".prizes li")) == 3 and tab.count(css("dialog button")) == 3
+  expect tab.count(css(".prizes li")) == 3
+  expect tab.texts(css("dialog button"))
+    == ["Next night", "Try again", "Race it again", "All nights"]
   expect tab.is_visible(css("dialog .route")) and shows_whole_card(tab)
 }
 
