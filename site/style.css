@@ -99,16 +99,22 @@ dialog p { color: inherit; }
 .prizes .rosette svg { width: 40px; height: 40px; }
 .prizes .missed { color: #7d6670; font-weight: 400; }
 
+.standings { display: grid; gap: 3px; padding: 0; }
+.standings li { display: grid; grid-template-columns: 22px 1fr auto; align-items: center; gap: 8px; margin: 0; }
+.standings i { height: 17px; border-radius: 50%; box-shadow: inset -1px -2px 3px rgb(18 8 34 / 0.3); }
+.standings .you { font-weight: 900; }
+.verdict .aside { font-size: 0.85rem; line-height: 1.3; }
+
 /* Where there's room, the verdict stands aside so that the flower can be seen. */
 @media (min-width: 900px) {
   dialog.verdict { margin-right: 6vw; }
 }
 
-/* In a low window, the score goes beside the map and the rosettes. */
+/* In a low window, the score, the standings or the bad news goes beside the map. */
 @media (min-width: 560px) and (max-height: 700px) {
-  dialog.verdict:has(.tally) { display: grid; grid-template-columns: 9fr 10fr; align-items: center; gap: 10px 22px; width: min(40rem, 100vw - 24px); padding: 14px 22px 18px; }
-  dialog.verdict:has(.tally) > * { margin: 0; }
-  .verdict :is(hgroup, .choices) { grid-column: span 2; }
+  dialog.verdict { display: grid; grid-template-columns: 9fr 10fr; align-items: center; gap: 10px 22px; width: min(40rem, 100vw - 24px); padding: 14px 22px 18px; }
+  dialog.verdict > * { margin: 0; }
+  .verdict > :is(.aside, .choices), .verdict:has(.tally, .standings) hgroup { grid-column: span 2; }
   .verdict .tally { grid-row: span 2; }
 }
 
@@ -132,7 +138,7 @@ dialog p { color: inherit; }
 
 .hud .route { height: 66px; max-width: 100%; }
 
-.gauges { display: flex; gap: 8px; margin: 0; }
+.gauges { display: flex; flex-wrap: wrap; gap: 8px; margin: 0; }
 .gauges > div { padding: 7px 16px 9px; white-space: nowrap; }
 .gauges > :nth-child(2) { rotate: -1.2deg; }
 .gauges dt { color: inherit; font-size: 0.75rem; font-weight: 700; opacity: 0.8; }

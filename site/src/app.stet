@@ -41,7 +41,7 @@ fn press_key(event: KeyEvent) {
 view Page() {
   <main class="light" on.keydown={press_key(event)} on.keyup={controls.lift_key(event)}>
     <Screen/>
-    if play.mode == :title { <Title/> } else { <Hud game={play.attempt.game}/> }
+    if play.mode == :title { <Title/> } else { <Hud attempt={play.attempt}/> }
     <div class="tools">
       if play.is_steerable {
         <button aria-label="Pause" on.click={play.pause()}><Icon name={icons.pause}/></button>

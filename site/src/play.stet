@@ -125,5 +125,7 @@ fn notice(take happening: Happening) {
 
 fn enter_stage() {
   sound.play_stage(@attempt.game.stage)
+  if @attempt.game.stage is not :over(_) { return }
   if @attempt.tally() is not none { saved.record(@attempt.game) }
+  @attempt.enter_time()
 }

@@ -1,4 +1,4 @@
-import test_tabs { BrowserTab, css, wait }
+import test_tabs { BrowserTab, css, role, wait }
 import ./playing {
   await_card, check_card_fits, choices, dash_home, gauges, lay_straight, small_tab,
 }
@@ -28,7 +28,7 @@ test "a rematch starts at the countdown, restarts there, and earns nothing" {
   }
 
   dash_home(tab)
-  expect tab.is_visible("First to the feast!") and tab.count(css(".tally, .prizes")) == 0
+  expect tab.is_visible("New record!") and tab.count(css(".tally, .prizes")) == 0
   expect tab.is_visible("A rematch earns no score or rosette, and opens no night.")
   expect album is not none and tab.stored(:local, "album") == album
   expect choices(tab) == ["Race it again", "Lay a new course", "All nights"]
@@ -36,4 +36,51 @@ test "a rematch starts at the countdown, restarts there, and earns nothing" {
   check_card_fits(tab)
   tab.click("Lay a new course")
   expect gauges(tab) == ["55 s", "96 cm", "0 goal 10"]
+}
+
+fn standings(tab: BrowserTab) -> List<Text> { tab.texts(css(".standings li")) }
+
+const trot_standings: List<Text> = [
+  "Sexton 12.20 s", "Mortimer 12.95 s", "Rancida 13.69 s", "Old Giblet 14.70 s", "You 21.77 s",
+]
+
+test "a rematch is timed without its pauses, and only a lower time is a new record" {
+  set_time_limit(240s)
+  tab = straight_trot()
+  expect tab.is_visible("You raced it in 21.77 s.") and gauges(tab).size == 3
+  expect tab.texts(css(".tally div"))[2] == "5th beetle home 100"
+  expect tab.texts(css(".tally dd"))[4] == "1,300"
+
+  tab.click("Race it again")
+  expect gauges(tab) == ["37 s", "83 cm", "5th of 5", "0.00 s", "21.77 s"]
+  wait(7s)
+  tab.press("p")
+  wait(5s)
+  expect gauges(tab)[3..] == ["4.00 s", "21.77 s"]
+  tab.press("p")
+  await_card(tab)
+  expect standings(tab) == trot_standings and not tab.is_visible("New record!")
+  expect tab.is_visible("This course’s record is 21.77 s.")
+
+  tab.press("enter")
+  dash_home(tab)
+  expect tab.is_visible("New record!") and tab.is_visible("This course’s record is 9.94 s.")
+  expect standings(tab) == [
+    "You 9.94 s",
+    "Sexton 8 m behind",
+    "Mortimer 10 m behind",
+    "Rancida 11 m behind",
+    "Old Giblet 12 m behind",
+  ]
+
+  for row, shell in [
+    "255, 138, 30", "59, 51, 80", "63, 127, 224", "208, 79, 192", "154, 147, 143",
+  ] {
+    expect tab.attribute(css(".standings li:nth-child({row + 1}) i"), "style")
+      == "background-color: rgb({shell});"
+  }
+
+  tab.click("All nights")
+  expect tab.texts(css(".night:enabled")) == ["1. Members’ Preview 1,300", "2. Word Gets Round"]
+  expect tab.is_visible(role(:img, "1 of 3 rosettes"))
 }

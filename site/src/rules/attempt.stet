@@ -1,6 +1,7 @@
 // One go at a night, or one rematch. It notes the player's steering, so that it can be played
 // again.
-import ./course { Course }
+import ./beetle { Beetle }
+import ./course { Course, Run }
 import ./game { Game }
 import ./happening { Happening }
 import ./night { Night }
@@ -16,6 +17,9 @@ pub type Attempt {
   // The game as it was then, and how it has been steered since.
   countdown: Frozen<Game>? = none,
   steering: Steering = [],
+  // The beetles in finishing order, as they were when the player got home.
+  pub readonly standings: List<Beetle> = [],
+  pub readonly is_new_record: Bool = false,
 }
   // A course's way out leads to its countdown, and a race's steering to where the race has got to.
   claim if @countdown is some(start) {
@@ -24,7 +28,8 @@ pub type Attempt {
       and (@game.stage is :over(_) or identical(@game, replayed(start.value, @steering)))
   } else {
     @steering.is_empty()
-      and (@game.stage is :over(_) or identical(@game, replayed(Game(@course.night), @course.way_out)))
+      and (@game.stage is :over(_)
+        or identical(@game, replayed(Game(@course.night), @course.way_out)))
   }
 
 // A night from its beginning, on which the course called `id` may be laid.
@@ -87,6 +92,7 @@ pub fn Attempt.advance(edit self, wish: Vector?) -> List<Happening> {
     @steering.push(wish)
   }
 
+  if @game.stage is :over(:home(_)) and @game.race is some(race) { @standings = race.standings() }
   happenings
 }
 
@@ -96,4 +102,10 @@ pub fn Attempt.tally(self) -> Tally? {
   claim if not @is_rematch { result == tally_of(@game) }
 
   if @is_rematch { none } else { tally_of(@game) }
+}
+
+// Enters the race for its course's record, if the player got home.
+pub fn Attempt.enter_time(edit self) {
+  time = @game.race_time() else return
+  @is_new_record = @course.enter(Run { time, steering: @steering })
 }

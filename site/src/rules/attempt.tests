@@ -1,4 +1,5 @@
 import ./players { again, careful, greedy, hands_off, homeward, laid, raced, straight }
+import ./vector { xy }
 
 test "a rematch starts just as the first race did, and the same steering ends it the same way" {
   set_time_limit(120s)
@@ -19,4 +20,30 @@ test "a stink that never finds the beetles makes no course" {
   lost = laid(:first, homeward)
   expect lost.game.stage == :over(:collapsed)
   expect lost.rematch() is none and rematch_on(lost.course) is none
+}
+
+fn entered(take attempt: Attempt, steer: fn(Game) -> Vector?) -> Attempt {
+  var ended = raced(attempt, steer)
+  ended.enter_time()
+  ended
+}
+
+test "the first race sets the record, and only a lower time beats it" {
+  trotted = entered(laid(:first, straight), hands_off)
+  expect trotted.course.time() == 2177
+  dashed = entered(again(trotted), homeward)
+  expect dashed.course.time() == 994 and dashed.is_new_record
+
+  // A tie that's steered differently, a slower race and a lost one.
+  (wish, time) = each<(Vector?, Int?)>((xy(-2, 0), 994), (none, 2177), (xy(0, 1), none))
+  last = entered(again(dashed), _ => wish)
+  expect last.game.race_time() == time and last.course == dashed.course and not last.is_new_record
+}
+
+test "the standings stay as they were when the player got home, though the rivals run on" {
+  var won = raced(laid(:sixth, straight), homeward)
+  for _ in 0..1200 { _ = won.advance(none) }
+  expect won.game.race?.rivals.all(rival => rival.is_home()) == true
+  expect won.standings.map(it => it.meters_to_go()) == [0, 2, 5, 11, 16]
+  expect won.game.race_time() == 2350 and won.tally()?.score() == 3960
 }

@@ -27,12 +27,12 @@ const turning_radius = 72.0
 const toehold = 15.0
 
 // `pace` scales a beetle's top speed.
-pub table Breed | pace: F64 {
-  you           | 1.0
-  sexton        | 0.94
-  mortimer      | 0.88
-  rancida       | 0.82
-  old_giblet    | 0.74
+pub table Breed | title: Str | pace: F64 {
+  you           | "You" | 1.0
+  sexton        | "Sexton" | 0.94
+  mortimer      | "Mortimer" | 0.88
+  rancida       | "Rancida" | 0.82
+  old_giblet    | "Old Giblet" | 0.74
 }
 
 pub data Beetle {

@@ -55,6 +55,11 @@ pub fn Game.place(self) -> Vector {
 
 pub fn Game.seconds_left(self) -> Int { @bloom.ceil_div(ticks_per_second) }
 
+// In hundredths of a second, once the player is home.
+pub fn Game.race_time(self) -> Int? {
+  if @stage is :over(:home(_)) { @race?.player.time() } else { none }
+}
+
 // The player is an upright beetle, and could trot the rest of the way before the bloom collapses.
 pub spec fn can_trot_home(game: Game) -> Bool {
   race = game.race else return false

@@ -41,6 +41,18 @@ pub fn Race.position(self) -> Int {
   1 + @rivals.count(rival => rival.is_home() or rival.to_go < @player.to_go)
 }
 
+// Those that are home go by their times, and the rest by how far they have to go. The sort is
+// stable, so a dead heat goes to the player, and then by the order of the breeds.
+pub fn Race.standings(self) -> List<Beetle> {
+  claim is_permutation(result, [@player] + @rivals)
+  claim every i in 1..result.size {
+    (ahead, behind) = (result[i - 1], result[i])
+    ahead.to_go < behind.to_go or (ahead.to_go == behind.to_go and ahead.ticks <= behind.ticks)
+  }
+
+  ([@player] + @rivals).sorted_by(runner => (runner.to_go, runner.ticks))
+}
+
 pub fn Race.move_player(
   edit self,
   trail: Trail,

@@ -168,3 +168,19 @@ test "in a race, a rival shoulders the player and the other rivals" {
   race.move_rivals(trail, edit house, edit happenings)
   expect race.player.lane < -5.5 and race.rivals.all(rival => rival.lane.abs() > 5.5)
 }
+
+test "the standings go by time, then by distance, and in a dead heat by name" {
+  // Each beetle's distance to go and its ticks, from You to Old Giblet.
+  (figures, order) = each(
+    ([(0, 90), (0, 90), (0, 80), (0, 80), (5, 89)], "mortimer rancida you sexton old_giblet"),
+    ([(0, 90), (7, 89), (6, 89), (7, 89), (0, 89)], "old_giblet you mortimer sexton rancida"),
+  )
+
+  runners = Breed.all.map(breed => {
+    (to_go, ticks) = figures[Int(breed)]
+    Beetle { ..Beetle(breed, straight()), to_go, ticks }
+  })
+
+  race = Race { player: runners[0], rivals: runners[1..] }
+  expect race.standings().map(it => it.breed.name).join(" ") == order
+}

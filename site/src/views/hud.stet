@@ -1,12 +1,13 @@
 // The gauges and the hints that lie over the picture during a night.
-import ../rules/game { Game }
+import ../rules/attempt { Attempt }
 import ./route_map { RouteMap }
 import ./words
 
-pub view Hud(game: Game) {
-  live headline = words.headline(game)
-  live fainted = game.house.crowd.fallen.size
+pub view Hud(attempt: Attempt) {
+  live headline = words.headline(attempt.game)
+  live fainted = attempt.game.house.crowd.fallen.size
 
+  game = attempt.game
   <div class="hud">
     <header>
       <dl class="gauges">
@@ -27,6 +28,12 @@ pub view Hud(game: Game) {
               if @fainted < game.night.quota { "goal {game.night.quota}" } else { "goal met" }
             </small>
           </Gauge>
+        }
+        if attempt.is_rematch and game.race is some(race) {
+          <Gauge name="Time">{words.race_time(race.player.time())}</Gauge>
+          if attempt.course.time() is some(record) {
+            <Gauge name="Record">{words.race_time(record)}</Gauge>
+          }
         }
       </dl>
       <RouteMap game={game}/>

@@ -1,5 +1,6 @@
 // The card at the end of a night, or of a rematch.
 import widgets/dialog
+import ../art/beetles { shell_of }
 import ../controls
 import ../play
 import ../rules/attempt { Attempt }
@@ -117,9 +118,23 @@ view Prize(is_won: Bool, children: view()) {
 
 view Results(attempt: Attempt, position: Int) {
   <hgroup>
-    <h2>{greeting(attempt.game.night, position)}</h2>
+    <h2>if attempt.is_new_record { "New record!" } else { {greeting(attempt.game.night, position)} }</h2>
+    if attempt.course.time() is some(record) {
+      <p>"This course’s record is " <b>{race_time(record)}</b> "."</p>
+    }
   </hgroup>
   <RouteMap game={attempt.game}/>
+  <ol class="standings">
+    for runner in attempt.standings key runner.breed {
+      <li class.you={runner.breed == :you}>
+        <i style.background-color={shell_of(runner.breed)}></i>
+        <span>{runner.breed.title}</span>
+        <span>
+          if runner.is_home() { {race_time(runner.time())} } else { "{runner.meters_to_go()} m behind" }
+        </span>
+      </li>
+    }
+  </ol>
 }
 
 view Mishap(game: Game) {
