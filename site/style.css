@@ -138,13 +138,15 @@ dialog p { color: inherit; }
 
 .hud .route { height: 66px; max-width: 100%; }
 
-.gauges { display: flex; flex-wrap: wrap; gap: 8px; margin: 0; }
+.gauges { display: flex; gap: 8px; margin: 0; }
 .gauges > div { padding: 7px 16px 9px; white-space: nowrap; }
 .gauges > :nth-child(2) { rotate: -1.2deg; }
 .gauges dt { color: inherit; font-size: 0.75rem; font-weight: 700; opacity: 0.8; }
 .gauges dd { margin: 0; font-size: 1.5rem; font-weight: 800; line-height: 1.15; font-variant-numeric: tabular-nums; }
 .gauges small { color: inherit; font-size: 0.55em; }
 .gauges .alarming { background: #c9304a; color: white; }
+.gauges.clock { margin-right: auto; }
+.clock dd { min-width: 6ch; }
 
 .girth {
   display: inline-block;
@@ -192,6 +194,7 @@ dialog p { color: inherit; }
 .route .flower { fill: var(--frill); }
 .route .standing { fill: #a79cc4; }
 .route .fallen { stroke: #655b8a; stroke-width: 20; stroke-linecap: round; }
+.route .ghost { fill: none; stroke: #e1f5ff; stroke-width: 28; stroke-linejoin: round; }
 .route :is(.rival, .player) { stroke: var(--cream); stroke-width: 14; }
 
 @keyframes boil {

@@ -1,6 +1,7 @@
 import test_tabs { BrowserTab, css, role, wait }
 import ./playing {
-  await_card, check_card_fits, choices, dash_home, gauges, lay_straight, small_tab,
+  await_card, check_card_fits, choices, dash_home, gauges, ghost_place, lay_straight, player_place,
+  small_tab,
 }
 
 with test_tabs
@@ -83,4 +84,36 @@ test "a rematch is timed without its pauses, and only a lower time is a new reco
   tab.click("All nights")
   expect tab.texts(css(".night:enabled")) == ["1. Members’ Preview 1,300", "2. Word Gets Round"]
   expect tab.is_visible(role(:img, "1 of 3 rosettes"))
+}
+
+test "the ghost repeats the record, on the map and on the road, and takes no place" {
+  set_time_limit(240s)
+  tab = straight_trot()
+  tab.set_reduced_motion(true)
+  tab.click("Race it again")
+  for second in 0..24 {
+    if second == 9 or second == 14 { tab.press("p") }
+    wait(1s)
+    expect ghost_place(tab) == player_place(tab)
+  }
+
+  await_card(tab)
+  tab.click("Race it again")
+  tab.key_down("left")
+  wait(4250ms)
+
+  // Behind the player, the ghost is redder than the road, but far from a solid shell's 255,
+  // 138, 30.
+  color = tab.color_at(css("canvas"), 539.0, 271.0)
+  expect 220 > color.r > color.g and color.b > 80
+  wait(8s)
+  expect ghost_place(tab).x > player_place(tab).x + 1500.0
+  await_card(tab)
+  tab.key_up("left")
+
+  tab.click("Race it again")
+  wait(12750ms)
+  expect gauges(tab)[2..] == ["5th of 5", "9.75 s", "9.94 s"] and ghost_place(tab).x > 50.0
+  wait(250ms)
+  expect ghost_place(tab).x == 0.0
 }

@@ -67,8 +67,12 @@ pub fn player_place(tab: BrowserTab) -> Vector {
 }
 
 // Where the map shows the only visitor who has fainted.
-pub fn victim_place(tab: BrowserTab) -> Vector {
-  shift = tab.attribute(css(".hud .fallen"), "transform") else panic("the cross has no place")
+pub fn victim_place(tab: BrowserTab) -> Vector { mark_place(tab, ".hud .fallen") }
+
+pub fn ghost_place(tab: BrowserTab) -> Vector { mark_place(tab, ".hud .ghost") }
+
+fn mark_place(tab: BrowserTab, selector: Str) -> Vector {
+  shift = tab.attribute(css(selector), "transform") else panic("the mark has no place")
   numbers = shift
     .replace("translate(", "")
     .replace(")", "")

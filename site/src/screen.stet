@@ -33,7 +33,8 @@ fn run_frames(canvas: HTMLCanvasElement) {
     size = xy(F64(max(width, 1)), F64(max(height, 1)))
     fit(canvas, size)
     play.run_frame((now - last_frame).clamp(0.0, longest_frame_ms) / 1000.0, size)
-    draw_scene(pen, play.camera.frame(size), play.attempt.game, play.recents, wobble_time(now))
+    ghost = play.attempt.ghost?.beetle()
+    draw_scene(pen, play.camera.frame(size), play.attempt.game, ghost, play.recents, wobble_time(now))
     last_frame = now
   }
 }

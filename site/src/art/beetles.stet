@@ -1,4 +1,5 @@
 // The beetles, seen from above and facing right.
+import browser
 import math { pi }
 import ../rules/beetle { Beetle, Breed, flight_ticks, tumble_ticks }
 import ../rules/game { Game }
@@ -33,7 +34,17 @@ pub fn draw_beetles(shot: Shot, game: Game) {
   place = race.player.place(game.trail)
   growth = min(seconds * 1.5, 1.0)
   draw_runner(shot, race.player, place, 1.1 * growth + (growth * pi).sin())
+  if race.player.tumble > 0 and not race.player.is_home() { draw_thumb(shot, race.player, place) }
   if game.stage is :hatching | :racing and race.player.tumble == 0 { draw_marker(shot, place) }
+}
+
+// It's the player's own beetle, see-through in a pale light. No thumb comes to help it up.
+pub fn draw_ghost(shot: Shot, ghost: Beetle, trail: Trail) {
+  place = if ghost.is_home() { xy(70, 78) } else { ghost.place(trail) }
+  shot.glow(place, xy(56, 56), "225 245 255", 0.85)
+  shot.pen.global_alpha = 0.45
+  if ghost.is_home() { draw_feasting(shot, :you, place) } else { draw_runner(shot, ghost, place, 1.1) }
+  shot.pen.global_alpha = 1.0
 }
 
 fn heap_seat(breed: Breed, game: Game) -> Vector {
@@ -51,7 +62,7 @@ fn draw_waiting(shot: Shot, game: Game) {
 }
 
 fn draw_runner(shot: Shot, beetle: Beetle, place: Vector, size: F64) {
-  if beetle.is_home() { return draw_feasting(shot, beetle.breed) }
+  if beetle.is_home() { return draw_feasting(shot, beetle.breed, perch_of(beetle.breed)) }
   if not shot.shows(place, 120.0) { return }
   if beetle.tumble > 0 { return draw_tumble(shot, beetle, place) }
   lift = (F64(beetle.flight) / F64(flight_ticks) * pi).sin()
@@ -74,8 +85,11 @@ fn draw_runner(shot: Shot, beetle: Beetle, place: Vector, size: F64) {
 }
 
 // Each has its own place on the frill, and dances there.
-fn draw_feasting(shot: Shot, breed: Breed) {
-  perch = [xy(0, -40), xy(-92, -62), xy(-112, 22), xy(88, -84), xy(-40, 76)][Int(breed)]
+fn perch_of(breed: Breed) -> Vector {
+  [xy(0, -40), xy(-92, -62), xy(-112, 22), xy(88, -84), xy(-40, 76)][Int(breed)]
+}
+
+fn draw_feasting(shot: Shot, breed: Breed, perch: Vector) {
   turn = -pi / 2.0 + 0.4 * (shot.time * 9.0 + F64(Int(breed))).sin()
   shot.at(perch, () => draw_beetle(shot, breed, :flying), turn: turn, scale: xy(1.2, 1.2))
 }
@@ -84,7 +98,9 @@ fn draw_feasting(shot: Shot, breed: Breed) {
 fn draw_tumble(shot: Shot, beetle: Beetle, place: Vector) {
   turn = beetle.heading + 0.6 * (shot.time * 22.0).sin()
   shot.at(place, () => draw_beetle(shot, beetle.breed, :on_its_back), turn: turn)
-  if beetle.breed != :you { return }
+}
+
+fn draw_thumb(shot: Shot, beetle: Beetle, place: Vector) {
   done = 1.0 - F64(beetle.tumble) / F64(tumble_ticks)
   gap = max(0.45 - done, 0.0) * 1300.0 + max(done - 0.82, 0.0) * 3200.0
   mold = Mold { left: -80, top: -10, right: 80, bottom: 1100, boils: false }

@@ -1,5 +1,6 @@
 // Puts the whole picture together, from the back to the front.
 import browser
+import ../rules/beetle { Beetle }
 import ../rules/clutter { Prop }
 import ../rules/game { Game }
 import ../rules/garden { Bed }
@@ -22,7 +23,7 @@ import ./shot { Shot, posed }
 // Something that stands on the floor, and so hides whatever is behind it.
 type Upright = bed(Bed) | standing(Visitor) | prop(Prop) | gardener(Gardener)
 
-pub fn draw_scene(pen: Pen, framing: Framing, game: Game, recents: [Recent], time: F64) {
+pub fn draw_scene(pen: Pen, framing: Framing, game: Game, ghost: Beetle?, recents: [Recent], time: F64) {
   pixels = F64(pen.canvas.width) / (2.0 * framing.reach.x)
   corner = (framing.reach - framing.center) * pixels
   pen.set_transform(pixels, 0, 0, pixels, corner.x, corner.y)
@@ -39,6 +40,7 @@ pub fn draw_scene(pen: Pen, framing: Framing, game: Game, recents: [Recent], tim
   draw_uprights(shot, game)
   sausage.draw_snout(shot, game)
   draw_reeling(shot, game)
+  if ghost is some(beetle) { beetles.draw_ghost(shot, beetle, game.trail) }
   beetles.draw_beetles(shot, game)
   for fan in game.house.garden.fans.filter(it => shot.shows(it.center, 300.0)) {
     props.draw_draught(shot, fan)

@@ -3,6 +3,7 @@
 import ./beetle { Beetle }
 import ./course { Course, Run }
 import ./game { Game }
+import ./ghost { Ghost }
 import ./happening { Happening }
 import ./night { Night }
 import ./replay { Steering, play_tick, replay, replayed, ticked }
@@ -17,6 +18,7 @@ pub type Attempt {
   // The game as it was then, and how it has been steered since.
   countdown: Frozen<Game>? = none,
   steering: Steering = [],
+  pub readonly ghost: Ghost? = none,
   // The beetles in finishing order, as they were when the player got home.
   pub readonly standings: List<Beetle> = [],
   pub readonly is_new_record: Bool = false,
@@ -49,6 +51,18 @@ pub fn rematch_on(course: Course) -> Attempt? {
     again.is_rematch and identical(again.course, course) and identical(again.game, laid)
   }
 
+  // There's a ghost just when there's a record, and it sets out from there to repeat that run.
+  claim if result is some(again) {
+    if course.record is some(best) {
+      again.ghost is some(ghost)
+        and ghost.ticks == 0
+        and identical(ghost.start.value, laid)
+        and identical(ghost.steering, best.steering)
+    } else {
+      again.ghost is none
+    }
+  }
+
   start = replay(Game(course.night), course.way_out)
   if start.stage == :hatching { rematch_from(course, Frozen.of(start)) } else { none }
 }
@@ -65,12 +79,13 @@ fn rematch_from(course: Course, start: Frozen<Game>) -> Attempt {
   proved require identical(start.value, replayed(Game(course.night), course.way_out))
   proved require start.stage == :hatching
 
-  Attempt { game: start.value, is_rematch: true, course, countdown: start }
+  ghost = course.record.map(best => Ghost(start, best.steering))
+  Attempt { game: start.value, is_rematch: true, course, countdown: start, ghost }
 }
 
 // Plays one tick, and returns what happened in it.
 pub fn Attempt.advance(edit self, wish: Vector?) -> List<Happening> {
-  // Only the game and the steering decide what happens next, and what's heard.
+  // Only the game and the steering decide what happens next and what's heard, ghost or no ghost.
   claim identical((@game, result), ticked(old @game, wish))
   claim @is_rematch == old @is_rematch
 
@@ -83,6 +98,17 @@ pub fn Attempt.advance(edit self, wish: Vector?) -> List<Happening> {
     identical(@countdown, old @countdown) and identical(@course, old @course)
   }
 
+  // The ghost keeps step with the player, until its run is over.
+  claim if old @ghost is some(before) {
+    @ghost is some(ghost)
+      and ghost.ticks == min(before.ticks + 1, before.steering.size)
+      and identical(ghost.start, before.start)
+      and identical(ghost.steering, before.steering)
+  } else {
+    @ghost is none
+  }
+
+  if edit @ghost is some(ghost) { ghost.advance() }
   if @game.stage is :over(_) { return play_tick(edit @game, wish) }
   happenings = play_tick(edit @game, wish)
   if @countdown is none {

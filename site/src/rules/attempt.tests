@@ -1,5 +1,7 @@
+import math { tau }
+import random
 import ./players { again, careful, greedy, hands_off, homeward, laid, raced, straight }
-import ./vector { xy }
+import ./vector { toward, xy }
 
 test "a rematch starts just as the first race did, and the same steering ends it the same way" {
   set_time_limit(120s)
@@ -46,4 +48,35 @@ test "the standings stay as they were when the player got home, though the rival
   expect won.game.race?.rivals.all(rival => rival.is_home()) == true
   expect won.standings.map(it => it.meters_to_go()) == [0, 2, 5, 11, 16]
   expect won.game.race_time() == 2350 and won.tally()?.score() == 3960
+}
+
+// Mostly careful, but it veers now and then, and once goes right over the edge.
+fn erratic(game: Game, seed: Int) -> Vector? {
+  if game.stage == :racing and 360 < game.stage_ticks < 500 { return xy(0, -1) }
+  var luck = random.new(seed + game.house.tick / 60)
+  if luck.below(5) == 0 { toward(luck.float() * tau) } else { careful(game) }
+}
+
+test "the ghost repeats its run tick for tick, with its bounces and falls, whatever the player does" {
+  set_time_limit(120s)
+  start = laid(each(Night.all), greedy)
+  var first = copy start, seen = List<Beetle>()
+  while first.game.stage is not :over(_) {
+    _ = first.advance(erratic(first.game, 0))
+    seen.push(first.game.race?.player else panic("there's a race"))
+  }
+
+  expect first.ghost is none and seen.any(it => it.flight > 0) and seen.any(it => it.tumble > 0)
+  first.enter_time()
+  var haunted = again(first), alone = again(start)
+  expect alone.ghost is none
+  for beetle in seen {
+    wish = erratic(alone.game, 1000)
+    expect haunted.advance(wish) == alone.advance(wish)
+    expect haunted.ghost?.beetle() == beetle
+  }
+
+  expect haunted.game == alone.game
+  for _ in 0..100 { _ = haunted.advance(none) }
+  expect first.course.time() is some(time) and haunted.ghost?.game.race_time() == time
 }

@@ -29,14 +29,16 @@ pub view Hud(attempt: Attempt) {
             </small>
           </Gauge>
         }
-        if attempt.is_rematch and game.race is some(race) {
+      </dl>
+      if attempt.is_rematch and game.race is some(race) {
+        <dl class="gauges clock">
           <Gauge name="Time">{words.race_time(race.player.time())}</Gauge>
           if attempt.course.time() is some(record) {
             <Gauge name="Record">{words.race_time(record)}</Gauge>
           }
-        }
-      </dl>
-      <RouteMap game={game}/>
+        </dl>
+      }
+      <RouteMap game={game} ghost={attempt.ghost?.beetle()}/>
     </header>
     if not @headline.is_empty() { <p class="headline" key={@headline}>{@headline}</p> }
     <p class="hint" role="status">{words.hint(game)}</p>

@@ -1,5 +1,6 @@
 // The whole hall at a glance: the route, the queue, and where everyone has got to.
 import ../art/beetles { shell_of }
+import ../rules/beetle { Beetle }
 import ../rules/game { Game }
 import ../rules/trail { Trail }
 import ./words { road_width }
@@ -14,7 +15,7 @@ fn outline_of(trail: Trail) -> Text {
   points + "{trail.tip().x.round()},{trail.tip().y.round()}"
 }
 
-pub view RouteMap(game: Game) {
+pub view RouteMap(game: Game, ghost: Beetle? = none) {
   <svg
     class="route"
     viewBox="-200 -450 {game.night.hall + 400} 900"
@@ -32,6 +33,14 @@ pub view RouteMap(game: Game) {
         class="fallen"
         d="M-30 -30L30 30M-30 30L30 -30"
         transform="translate({body.belly.x.round()} {body.belly.y.round()})"
+      />
+    }
+    if ghost?.place(game.trail) is some(place) and game.stage is not :over(_) {
+      // It's large enough to show all round the player's dot.
+      <path
+        class="ghost"
+        d="M0 -150L150 0L0 150L-150 0Z"
+        transform="translate({place.x.round()} {place.y.round()})"
       />
     }
     if game.race is some(race) and game.stage is not :over(_) {
