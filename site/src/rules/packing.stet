@@ -1,0 +1,62 @@
+// A course as the text that's saved. Playing it through would take too long for a page that's
+// opening, so it has a checksum to show whether it has been spoiled.
+import bytes { Bytes }
+import codec
+import crc
+import ./course { Course, Run }
+import ./night { Night }
+import ./replay { Steering }
+import ./vector { Vector, xy }
+
+// A wish, and the ticks that it was held for. Its every bit is kept, or a replay would drift.
+data Hold { wish: (F64, F64)?, ticks: u16 }
+
+data Parcel is Bytes { id: Text, night: Night, way_out: List<Hold>, time: Int, run: List<Hold> }
+
+pub fn pack(course: Course) -> Text {
+  best = course.record else panic("only a course with a record is kept")
+  var packed = bytes.encode(Parcel {
+    id: course.id,
+    night: course.night,
+    way_out: holds_in(course.way_out),
+    time: best.time,
+    run: holds_in(best.steering),
+  })
+
+  packed.put_be32(crc.crc32(0, packed))
+  codec.base64(packed)
+}
+
+pub fn unpack(text: Str, night: Night) -> Course? {
+  claim if result is some(course) { course.night == night and course.record is not none }
+
+  packed = try codec.from_base64_exact(text, codec.base64_standard)
+  end = packed.size - 4
+  if end < 0 or packed.be32(end) != crc.crc32(0, packed[..end]) { return none }
+  parcel = try bytes.try_decode<Parcel>(packed[..end])
+  if parcel.night != night { return none }
+  record = Run { time: parcel.time, steering: steering_of(parcel.run) }
+  Course { id: parcel.id, night, way_out: steering_of(parcel.way_out), record }
+}
+
+fn holds_in(steering: [Vector?]) -> List<Hold> {
+  var holds = List<Hold>()
+  for aim in steering {
+    wish = aim.map(it => (it.x, it.y))
+    if holds.last() is some(last)
+        and last.ticks < u16.max_value()
+        and bits_of(last.wish) == bits_of(wish) {
+      holds[holds.size - 1].ticks += 1
+    } else {
+      holds.push(Hold { wish, ticks: 1 })
+    }
+  }
+
+  holds
+}
+
+fn bits_of(wish: (F64, F64)?) -> (u64, u64)? { wish.map(((x, y)) => (x.bits(), y.bits())) }
+
+fn steering_of(holds: [Hold]) -> Steering {
+  holds.flat_map(hold => List.filled(hold.ticks, hold.wish.map(((x, y)) => xy(x, y))))
+}

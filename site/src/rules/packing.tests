@@ -1,0 +1,59 @@
+import ./attempt { rematch_on }
+import ./players { homeward, laid, raced, straight }
+import ./replay { replay }
+
+test "any course is read back as it was packed" (
+  id: Text,
+  night: Night,
+  wishes: List<Vector?>,
+  held: u8,
+  time: Int,
+) {
+  steering = wishes + List.filled(held, some(xy(-1, 0.0))) + [some(xy(-1, -0.0))]
+  course = Course {
+    id,
+    night,
+    way_out: steering,
+    record: Run { time, steering: steering.reversed() },
+  }
+
+  read = unpack(pack(course), night) else panic("it can't be read")
+  expect read.id == id and read.time() == time
+  expect exactly(read.way_out) == exactly(steering)
+  expect read.record.map(run => exactly(run.steering)) == exactly(steering.reversed())
+}
+
+// Unlike `==`, this tells 0.0 from -0.0.
+fn exactly(steering: [Vector?]) -> List<Text> {
+  steering.map(wish => if wish is some(aim) { "{aim.x} {aim.y} {1.0 / aim.y}" } else { "none" })
+}
+
+fn gala_course() -> Course {
+  var won = raced(laid(:sixth, straight), homeward)
+  won.enter_time()
+  won.course
+}
+
+test "a course that's cut short, changed in any letter or under another night can't be read" {
+  text = pack(gala_course())
+  expect unpack(text, :sixth) == gala_course() and unpack(text, :fifth) is none
+  for at in 0..text.size {
+    expect unpack(text[..at], :sixth) is none
+    expect unpack(
+      text[..at] + (if text[at] is 'A'..='P' { "z" } else { "A" }) + text[at + 1..],
+      :sixth,
+    ) is none
+  }
+}
+
+const first_release_course = "hdhdB2S/edjG1+9IYSBjb3Vyc2WhAtt9Yc0ZbAxi4gAAAAAAAPC/4gAAAAAAAAAA"
+  + "wM1ZGS4JoQLbfWHNGQITYuIAAAAAAADwP+IAAAAAAAAAANnfNvY="
+
+// A course is kept as its steering. If this fails, a change to the rules has changed the courses
+// that people have kept.
+test "a course that was saved by the first release still takes 23.50 s" {
+  course = unpack(first_release_course, :sixth) else panic("it can't be read")
+  start = rematch_on(course) else panic("it doesn't lead to the beetles")
+  expect course.time() == 2350
+  expect course.record.map(run => replay(start.game, run.steering))?.race_time() == 2350
+}
