@@ -105,16 +105,32 @@ dialog p { color: inherit; }
 .standings .you { font-weight: 900; }
 .verdict .aside { font-size: 0.85rem; line-height: 1.3; }
 
+.keeping { display: flex; justify-content: space-between; align-items: center; gap: 10px; }
+.keeping p { margin: 0; }
+.keeping strong { color: #a81d36; }
+.keeping button { flex: none; }
+
 /* Where there's room, the verdict stands aside so that the flower can be seen. */
 @media (min-width: 900px) {
   dialog.verdict { margin-right: 6vw; }
 }
 
+/* On a phone, or in a low window, the card is packed more tightly. */
+@media (max-width: 560px), (max-height: 700px) {
+  dialog.verdict { display: grid; gap: 8px; max-height: calc(100dvh - 8px); padding: 14px 18px 18px; }
+  dialog.verdict > *, .verdict hgroup > * { margin: 0; }
+}
+
+@media (width < 560px) {
+  .keeping { flex-direction: column; align-items: stretch; gap: 6px; }
+}
+
 /* In a low window, the score, the standings or the bad news goes beside the map. */
 @media (min-width: 560px) and (max-height: 700px) {
-  dialog.verdict { display: grid; grid-template-columns: 9fr 10fr; align-items: center; gap: 10px 22px; width: min(40rem, 100vw - 24px); padding: 14px 22px 18px; }
-  dialog.verdict > * { margin: 0; }
-  .verdict > :is(.aside, .choices), .verdict:has(.tally, .standings) hgroup { grid-column: span 2; }
+  dialog.verdict { grid-template-columns: 9fr 10fr; align-items: center; gap: 8px 22px; width: min(40rem, 100vw - 24px); }
+  .verdict > :is(.aside, .keeping, .choices), .verdict:has(.tally, .standings) hgroup { grid-column: span 2; }
+  .verdict hgroup { display: flex; flex-wrap: wrap; gap: 2px 0.35em; }
+  .verdict h2 { width: 100%; }
   .verdict .tally { grid-row: span 2; }
 }
 
@@ -169,6 +185,9 @@ dialog p { color: inherit; }
   text-shadow: 0 3px 0 #a3584a, 0 5px 0 var(--ink), 0 6px 14px var(--night);
   animation: plop 0.33s steps(4);
 }
+
+/* A rematch's clock can push the map down a row. */
+.hud:has(.clock) .headline { top: clamp(17%, 175px, 32%); }
 
 .hint {
   position: absolute;

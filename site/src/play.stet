@@ -1,5 +1,6 @@
 // The night that's being played.
 import page
+import storage
 import ./art/camera { Camera, camera_for }
 import ./art/effects { Recent, effect_seconds }
 import ./controls
@@ -23,6 +24,9 @@ pub var mode = Mode.title
 pub var attempt = poster()
 pub var camera = poster_camera
 pub var recents = List<Recent>()
+
+// The course or its record should have been saved, and couldn't be.
+pub var is_unsaved = false
 
 pub live is_steerable = @mode == :playing and @attempt.game.stage is not :over(_)
 
@@ -55,6 +59,7 @@ pub fn show_title() {
 pub fn begin(night: Night) { start(Attempt(night, page.uuid())) }
 
 pub fn race_again() {
+  catch_up()
   start(@attempt.rematch() else panic("only a course is raced again"))
 }
 
@@ -65,6 +70,7 @@ pub fn restart() {
 fn start(take fresh: Attempt) {
   @mode = :playing
   @attempt = fresh
+  @is_unsaved = false
   @camera = camera_for(@attempt.game)
   @recents = []
   controls.forget_pointer()
@@ -127,5 +133,31 @@ fn enter_stage() {
   sound.play_stage(@attempt.game.stage)
   if @attempt.game.stage is not :over(_) { return }
   if @attempt.tally() is not none { saved.record(@attempt.game) }
+  catch_up()
   @attempt.enter_time()
+  offer_course()
+}
+
+pub fn keep_course() {
+  catch_up()
+  offer_course(is_chosen: true)
+}
+
+fn offer_course(is_chosen: Bool = false) { @is_unsaved = not saved.offer_course(@attempt.course, is_chosen) }
+
+// A tab that was asleep isn't told what others have saved, so it looks whenever that matters.
+fn catch_up() {
+  saved.reread_course(@attempt.course.night)
+  if saved.courses[Int(@attempt.course.night)] is some(kept) { @attempt.hear_of(kept) }
+}
+
+live other_tabs = storage.watch(saved.course_prefix, on.outside_change: hear_other_tab())
+
+fn hear_other_tab() {
+  for night in Night.all { saved.reread_course(night) }
+  kept = saved.courses[Int(@attempt.course.night)] else return
+  @attempt.hear_of(kept)
+
+  // The browser has no lock, so a slower time may have been saved over ours in the same instant.
+  if @attempt.course.is_same_as(kept) { offer_course() }
 }

@@ -1,19 +1,10 @@
 import test_tabs { BrowserTab, css, role, wait }
 import ./playing {
-  await_card, check_card_fits, choices, dash_home, gauges, ghost_place, lay_straight, player_place,
-  small_tab,
+  await_card, check_card_fits, choices, dash_home, gauges, ghost_place, player_place,
+  standings, straight_trot, trot_standings,
 }
 
 with test_tabs
-
-// The card after a trot home on the straight course, in an empty browser.
-fn straight_trot() -> BrowserTab {
-  tab = small_tab()
-  tab.click("Start night 1")
-  lay_straight(tab)
-  await_card(tab)
-  tab
-}
 
 test "a rematch starts at the countdown, restarts there, and earns nothing" {
   set_time_limit(240s)
@@ -38,12 +29,6 @@ test "a rematch starts at the countdown, restarts there, and earns nothing" {
   tab.click("Lay a new course")
   expect gauges(tab) == ["55 s", "96 cm", "0 goal 10"]
 }
-
-fn standings(tab: BrowserTab) -> List<Text> { tab.texts(css(".standings li")) }
-
-const trot_standings: List<Text> = [
-  "Sexton 12.20 s", "Mortimer 12.95 s", "Rancida 13.69 s", "Old Giblet 14.70 s", "You 21.77 s",
-]
 
 test "a rematch is timed without its pauses, and only a lower time is a new record" {
   set_time_limit(240s)

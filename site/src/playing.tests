@@ -57,6 +57,21 @@ pub fn dash_home(tab: BrowserTab) {
 
 pub fn choices(tab: BrowserTab) -> List<Text> { tab.texts(css("dialog button")) }
 
+// The card after a trot home on the straight course, in an empty browser.
+pub fn straight_trot() -> BrowserTab {
+  tab = small_tab()
+  tab.click("Start night 1")
+  lay_straight(tab)
+  await_card(tab)
+  tab
+}
+
+pub fn standings(tab: BrowserTab) -> List<Text> { tab.texts(css(".standings li")) }
+
+pub const trot_standings: List<Text> = [
+  "Sexton 12.20 s", "Mortimer 12.95 s", "Rancida 13.69 s", "Old Giblet 14.70 s", "You 21.77 s",
+]
+
 pub fn number_in(tab: BrowserTab, selector: Str, attribute: Str) -> F64 {
   tab.attribute(css(selector), attribute)?.to_float() else panic("that attribute isn't a number")
 }

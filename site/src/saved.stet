@@ -1,12 +1,43 @@
 // What the browser keeps between visits.
 import storage
+import ./rules/course { Course }
 import ./rules/game { Game }
+import ./rules/night { Night }
+import ./rules/packing
 import ./rules/score { Album }
 
 live album_slot = storage.slot("album", Album {})
 pub live album = @album_slot.value
 
 pub fn record(game: Game) { @album_slot.change(it => it.record(game)) }
+
+// Each night's course has its own key, so that a spoiled one harms nothing else. They aren't slots,
+// which would fill the storage with copies of what couldn't be read.
+pub const course_prefix = "course/"
+
+// This many letters is about twice a full album.
+const album_room = 1000
+
+// In the order of the nights.
+pub var courses = Night.all.map(night => load_course(night))
+
+fn load_course(night: Night) -> Course? {
+  packing.unpack(try Storage.get(:local, course_prefix + night.name), night)
+}
+
+pub fn reread_course(night: Night) { @courses[Int(night)] = load_course(night) }
+
+// Saves a course if it's to be kept, or has beaten its kept record. Returns false if that failed.
+pub fn offer_course(course: Course, is_chosen: Bool) -> Bool {
+  if not course.replaces(load_course(course.night), is_chosen) { return true }
+
+  // Some room is held meanwhile, so that a course never leaves too little for a later best.
+  is_saved = Storage.set(:local, "album-room", " ".repeat(album_room))
+    and Storage.set(:local, course_prefix + course.night.name, packing.pack(course))
+  _ = Storage.set(:local, "album-room", none)
+  if is_saved { @courses[Int(course.night)] = course }
+  is_saved
+}
 
 live muted_slot = storage.slot("muted", false)
 pub live is_muted = @muted_slot.value

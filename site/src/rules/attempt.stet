@@ -135,3 +135,10 @@ pub fn Attempt.enter_time(edit self) {
   time = @game.race_time() else return
   @is_new_record = @course.enter(Run { time, steering: @steering })
 }
+
+// Takes on a lower record that another tab has set on this course.
+pub fn Attempt.hear_of(edit self, kept: Course) {
+  if @course.is_same_as(kept) and kept.record is some(best) and @course.enter(best) {
+    @is_new_record = false
+  }
+}

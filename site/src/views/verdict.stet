@@ -8,6 +8,7 @@ import ../rules/game { Game }
 import ../rules/night { Night }
 import ../rules/score { Tally }
 import ../saved
+import ./keeping { Keeping }
 import ./route_map { RouteMap }
 import ./title { Rosette }
 import ./words { ordinal, race_time, road_width }
@@ -29,6 +30,9 @@ pub view Verdict(attempt: Attempt) {
     }
     if attempt.is_rematch {
       <p class="aside">"A rematch earns no score or rosette, and opens no night."</p>
+    }
+    if attempt.course.record is not none { <Keeping course={attempt.course}/> }
+    if attempt.is_rematch {
       <RematchChoices night={attempt.game.night}/>
     } else {
       <NightChoices attempt={attempt}/>
