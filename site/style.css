@@ -64,10 +64,16 @@ button:focus-visible { outline: 3px solid #ff8a1e; outline-offset: 2px; }
 .title p { max-width: 27em; margin: 0; color: var(--cream); font-size: clamp(0.85rem, 2.4vh, 1.3rem); font-weight: 700; text-align: center; text-shadow: 0 2px 5px var(--night); }
 .title .primary { padding: 0.5em 1.4em 0.6em; font-size: clamp(1.05rem, 3vh, 1.6rem); }
 .title nav { display: grid; grid-template-columns: repeat(6, 1fr); gap: 10px; width: min(100%, 1240px); }
+.title nav > div { display: grid; grid-row: span 2; grid-template-rows: subgrid; gap: 4px; }
+.title nav:not(:has(.rematch)) > div { grid-row: auto; }
 
-.night { display: grid; gap: 3px; padding: 8px 8px 10px; background: var(--cream); font-size: 0.8rem; line-height: 1.2; white-space: normal; }
-.night > span { display: flex; justify-content: center; align-items: center; gap: 6px; min-height: 20px; }
+.night { display: grid; gap: 3px; padding: 8px 4px 10px; background: var(--cream); font-size: 0.8rem; line-height: 1.2; white-space: normal; }
+.night > span { display: flex; flex-wrap: wrap; justify-content: center; align-items: center; gap: 0 6px; min-height: 20px; }
 .night:disabled { background: #8d84ab; opacity: 1; cursor: not-allowed; }
+.night [role=img] { white-space: nowrap; }
+
+.rematch { display: grid; gap: 0; padding: 5px 2px 8px; font-size: 0.85rem; line-height: 1.2; }
+.rematch small { color: inherit; font-size: 0.75rem; font-weight: 400; }
 
 .logo { width: min(92vw, 76vh); overflow: visible; }
 .logo .cream { --clay: #fbe9bd; --rim: #c9986a; }
@@ -227,7 +233,7 @@ dialog p { color: inherit; }
 }
 
 @media (max-width: 640px), (max-height: 480px) {
-  .night { font-size: 0.7rem; }
+  .night, .rematch small { font-size: 0.7rem; }
   .gauges { gap: 5px; }
   .gauges > div { padding: 5px 11px 7px; }
   .gauges dt { font-size: 0.65rem; }
@@ -237,10 +243,13 @@ dialog p { color: inherit; }
   .hud .route { height: 42px; }
 }
 
-@media (max-width: 640px) {
+@media (width < 560px), (max-width: 640px) and (orientation: portrait) {
   .title nav { grid-template-columns: repeat(3, 1fr); }
   .title { padding-top: 60px; }
   .title p { font-size: 1rem; }
+}
+
+@media (max-width: 640px) {
   .tools { flex-direction: column; }
   .hud header { margin-right: 50px; }
 }

@@ -163,7 +163,7 @@ test "a restart stays on a later night, and an earlier one can be chosen again" 
   expect tab.is_visible("Night 3: Some Fresh Air")
   tab.click("Pause")
   tab.click("All nights")
-  tab.click(css(".night:nth-child(2)"))
+  tab.click(css("nav > :nth-child(2) .night"))
   expect tab.is_visible("Night 2: Word Gets Round") and tab.count(css(".standing")) == 24
 }
 

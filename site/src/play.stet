@@ -4,7 +4,7 @@ import storage
 import ./art/camera { Camera, camera_for }
 import ./art/effects { Recent, effect_seconds }
 import ./controls
-import ./rules/attempt { Attempt }
+import ./rules/attempt { Attempt, rematch_on }
 import ./rules/game { Game }
 import ./rules/happening { Happening }
 import ./rules/night { Night }
@@ -61,6 +61,12 @@ pub fn begin(night: Night) { start(Attempt(night, page.uuid())) }
 pub fn race_again() {
   catch_up()
   start(@attempt.rematch() else panic("only a course is raced again"))
+}
+
+pub fn race_kept(night: Night) {
+  saved.reread_course(night)
+  again = rematch_on(saved.courses[Int(night)] else return) else return saved.discard_course(night)
+  start(again)
 }
 
 pub fn restart() {

@@ -27,6 +27,12 @@ fn load_course(night: Night) -> Course? {
 
 pub fn reread_course(night: Night) { @courses[Int(night)] = load_course(night) }
 
+// For a course that was read, but turns out not to lead to the beetles.
+pub fn discard_course(night: Night) {
+  _ = Storage.set(:local, course_prefix + night.name, none)
+  @courses[Int(night)] = none
+}
+
 // Saves a course if it's to be kept, or has beaten its kept record. Returns false if that failed.
 pub fn offer_course(course: Course, is_chosen: Bool) -> Bool {
   if not course.replaces(load_course(course.night), is_chosen) { return true }

@@ -85,6 +85,23 @@ pub fn greedy(game: Game) -> Vector? {
   if next is some(visitor) { by_keys(visitor.nose() - here) } else { xy(1, 0) }
 }
 
+// Dawdles by the flower until there's only just the time or the lump to reach the beetles. Its wish
+// is different in every tick, as a mouse's is on a fast screen.
+pub fn roundabout(game: Game) -> Vector? {
+  here = game.place()
+  reach = min(F64(game.bloom) * 1.5, F64(game.trail.lump.steps_left()) * 6.5)
+  is_early = here.x < 900.0 and reach > (F64(game.night.hall) - here.x) * 1.08
+  (if is_early { xy(400, -120) - here } else { xy(99, 0) }) + toward(F64(game.house.tick))
+}
+
+// Steers in every tick, and never the same way twice, but hardly beats a trot.
+pub fn dithering(game: Game) -> Vector? {
+  player = (try game.race).player
+  way = game.trail.point_at(player.distance() - 70.0) - game.place()
+  can_fall = game.bloom > player.to_go / 200 + 600
+  (if can_fall { way.sideways() } else { try careful(game) }) + toward(F64(game.house.tick))
+}
+
 // Leads the beetle along the road with a mouse, and lets go when it's heading for the edge.
 pub fn careful(game: Game) -> Vector? {
   player = (try game.race).player

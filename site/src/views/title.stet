@@ -4,6 +4,7 @@ import ../play
 import ../rules/night { Night }
 import ../saved
 import ./logo { Logo }
+import ./words { race_time }
 
 pub view Title() {
   live tonight = saved.album.latest_night()
@@ -18,7 +19,16 @@ pub view Title() {
         "Start night {@tonight.number()}"
       </button>
       <nav aria-label="Nights">
-        for night in Night.all { <NightButton night={night}/> }
+        for night in Night.all {
+          <div role="group" aria-label="Night {night.number()}">
+            <NightButton night={night}/>
+            if saved.courses[Int(night)]?.time() is some(record) {
+              <button class="rematch" on.click={play.race_kept(night)}>
+                "Rematch " <small>"Record {race_time(record)}"</small>
+              </button>
+            }
+          </div>
+        }
       </nav>
     </footer>
   </div>

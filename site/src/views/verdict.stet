@@ -64,7 +64,8 @@ view NightChoices(attempt: Attempt) {
 view RematchChoices(night: Night) {
   <div class="choices">
     <button class="primary" autofocus on.click={play.race_again()}>"Race it again"</button>
-    <button on.click={play.begin(night)}>"Lay a new course"</button>
+    // A course can outlast the album, and mustn't be a way into a night that's shut.
+    <button disabled={not saved.album.is_open(night)} on.click={play.begin(night)}>"Lay a new course"</button>
     <button on.click={play.show_title()}>"All nights"</button>
   </div>
 }
