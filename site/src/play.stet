@@ -149,7 +149,9 @@ pub fn keep_course() {
   offer_course(is_chosen: true)
 }
 
-fn offer_course(is_chosen: Bool = false) { @is_unsaved = not saved.offer_course(@attempt.course, is_chosen) }
+fn offer_course(is_chosen: Bool = false) {
+  @is_unsaved = not saved.offer_course(@attempt.course, is_chosen)
+}
 
 // A tab that was asleep isn't told what others have saved, so it looks whenever that matters.
 fn catch_up() {

@@ -1,7 +1,7 @@
 import test_tabs { BrowserTab, css, role, wait }
 import ./playing {
-  await_card, check_card_fits, choices, dash_home, gauges, ghost_place, player_place,
-  standings, straight_trot, trot_standings,
+  await_card, check_card_fits, choices, dash_home, gauges, ghost_place, lay_late, player_place,
+  small_tab, standings, straight_trot, trot_standings,
 }
 
 with test_tabs
@@ -101,4 +101,27 @@ test "the ghost repeats the record, on the map and on the road, and takes no pla
   expect gauges(tab)[2..] == ["5th of 5", "9.75 s", "9.94 s"] and ghost_place(tab).x > 50.0
   wait(250ms)
   expect ghost_place(tab).x == 0.0
+}
+
+test "a lost course can be raced again, and is kept once it has a record, but wins nothing" {
+  set_time_limit(240s)
+  tab = small_tab()
+  tab.click("Start night 1")
+  lay_late(tab)
+
+  // That's five falls.
+  tab.key_down("up")
+  wait(9s)
+  tab.key_up("up")
+  await_card(tab)
+  expect tab.is_visible("You were 2 m from home. Dash when the hint says so.")
+  expect choices(tab) == ["Try again", "Race it again", "All nights"]
+    and tab.stored_keys(:local) == []
+
+  tab.click("Race it again")
+  expect gauges(tab) == ["38 s", "64 cm", "5th of 5", "0.00 s"] and tab.count(css(".ghost")) == 0
+  await_card(tab)
+  expect tab.is_visible("New record!") and standings(tab)[4] == "You 33.30 s"
+  tab.reload()
+  expect tab.texts(css("nav button:enabled")) == ["1. Members’ Preview", "Rematch Record 33.30 s"]
 }

@@ -98,3 +98,17 @@ test "another tab's record stays unless it's beaten, whether or not this tab hea
   tab.store(:local, "course/first", saved_with_time(tab, 1500))
   expect kept_time(tab) == time
 }
+
+test "a course isn't given the last of the room, which later bests will need" {
+  set_time_limit(240s)
+  (spare, is_kept) = each((600, false), (2000, true))
+  tab = small_tab()
+
+  // Chromium gives a site 5 × 1,024 × 1,024 letters.
+  tab.store(:local, "junk", "x".repeat(5_242_880 - spare))
+  tab.click("Start night 1")
+  lay_straight(tab)
+  dash_home(tab)
+  expect tab.stored(:local, "album") is not none
+  expect (kept_time(tab) == 994) == is_kept and keeping(tab).contains("couldn’t") != is_kept
+}
