@@ -1,8 +1,10 @@
 // The glasshouse itself: the night outside, the glass, the floor and the carpet.
 import browser
 import ../rules/garden { Garden, wall_foot }
+import ../rules/night { Night }
 import ../rules/vector { Vector, xy }
 import ./clay { Clay }
+import ./decor { Floor, carpet_of, floor_of }
 import ./shot { Mold, Shot }
 
 // The set ends here, above and below, so the camera mustn't look farther.
@@ -10,17 +12,16 @@ pub const set_top = -860.0
 pub const set_bottom = 560.0
 
 const bay_width = 400.0
-const tile_colors = ["#5d5583", "#564f7c", "#635887", "#524d78", "#675c84"]
 
-pub fn draw_hall(shot: Shot, garden: Garden) {
+pub fn draw_hall(shot: Shot, garden: Garden, night: Night) {
   draw_sky(shot)
   floor = Mold { left: -1, top: 0, right: bay_width + 1.0, bottom: 980, boils: false }
   wall = Mold { left: -1, top: -460, right: bay_width + 1.0, bottom: 20, boils: false }
   for bay in shot.strips(bay_width) {
     shot.at(xy(F64(bay) * bay_width, wall_foot), () => {
       lamp = F64(bay.floor_mod(2)) * bay_width
-      shot.model("floor {lamp}", floor, (edit clay) => {
-        sculpt_floor(edit clay)
+      shot.model("tile{night.number()} {lamp}", floor, (edit clay) => {
+        sculpt_floor(edit clay, floor_of(night))
         light_floor(clay, lamp)
       })
 
@@ -28,7 +29,7 @@ pub fn draw_hall(shot: Shot, garden: Garden) {
     })
   }
 
-  draw_carpet(shot, garden)
+  draw_carpet(shot, garden, carpet_of(night))
   draw_ropes(shot, garden)
 }
 
@@ -70,14 +71,14 @@ fn sculpt_moon(edit clay: Clay) {
   clay.groove("M12 14a8 8 0 1 1 10 8M-26 10a5 5 0 1 1 7 5")
 }
 
-fn sculpt_floor(edit clay: Clay) {
-  clay.pen.fill_style = "#423b64"
+fn sculpt_floor(edit clay: Clay, floor: Floor) {
+  clay.pen.fill_style = floor.grout
   clay.pen.fill_rect(-1, 0, bay_width + 2.0, 980)
   for row in 0..14 {
     for column in 0..4 {
       (x, y) = (F64(column) * 100.0 + 2.0, F64(row) * 70.0 + 2.0)
       (sag, bulge) = (clay.jitter(3.0), clay.jitter(2.5))
-      color = tile_colors[clay.luck.below(tile_colors.size)]
+      color = floor.tiles[clay.luck.below(floor.tiles.size)]
       clay.slab(
         "M{x + 9.0} {y}q39 {sag} 78 0q9 0 9 9q{bulge} 24 0 48q0 9 -9 9q-39 {bulge} -78 0q-9 0 -9 -9q{sag} -24 0 -48q0 -9 9 -9",
         color,
@@ -121,7 +122,7 @@ fn sculpt_wall(edit clay: Clay) {
   }
 }
 
-fn draw_carpet(shot: Shot, garden: Garden) {
+fn draw_carpet(shot: Shot, garden: Garden, colors: [Literal]) {
   pen = shot.pen
   path = Path2D()
   for strip in shot.strips(30.0, margin: 120.0) {
@@ -131,11 +132,9 @@ fn draw_carpet(shot: Shot, garden: Garden) {
 
   pen.line_cap = :round
   pen.line_join = :round
-  for (width, color) in [
-    (160, "#33274d"), (154, "#7c2440"), (140, "#d9a24c"), (132, "#8a2844"), (120, "#992e48"),
-  ] {
+  for i, width in [160, 154, 140, 132, 120] {
     pen.line_width = width
-    pen.stroke_style = color
+    pen.stroke_style = colors[i]
     pen.stroke(path)
   }
 }

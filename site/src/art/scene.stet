@@ -23,13 +23,20 @@ import ./shot { Shot, posed }
 // Something that stands on the floor, and so hides whatever is behind it.
 type Upright = bed(Bed) | standing(Visitor) | prop(Prop) | gardener(Gardener)
 
-pub fn draw_scene(pen: Pen, framing: Framing, game: Game, ghost: Beetle?, recents: [Recent], time: F64) {
+pub fn draw_scene(
+  pen: Pen,
+  framing: Framing,
+  game: Game,
+  ghost: Beetle?,
+  recents: [Recent],
+  time: F64,
+) {
   pixels = F64(pen.canvas.width) / (2.0 * framing.reach.x)
   corner = (framing.reach - framing.center) * pixels
   pen.set_transform(pixels, 0, 0, pixels, corner.x, corner.y)
   shot = Shot { pen, center: framing.center, reach: framing.reach, time: posed(time) }
 
-  draw_hall(shot, game.house.garden)
+  draw_hall(shot, game.house.garden, game.night)
   plants.draw_far_border(shot)
   plants.draw_compost(shot, game.house.garden)
   flower.draw_spathe(shot, flower.bloom_of(game))

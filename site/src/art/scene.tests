@@ -28,7 +28,7 @@ test "a fan is painted over its draught, among the queue and a parked pram" {
   tab = night_as_far_as(:sixth, 850.0)
   expect is_painted(tab, 443.0, 256.0, 0xe0b040)  // Its brass hub.
   expect is_painted(tab, 505.0, 255.0, 0xe8d3a8)  // A blade.
-  expect is_painted(tab, 555.0, 270.0, 0xb47c93)  // A wisp of its draught, over the red carpet.
+  expect is_painted(tab, 555.0, 270.0, 0xb47c93)  // A wisp of its draught, over the carpet.
   expect is_painted(tab, 317.0, 338.0, 0x4c78c2)  // The pram's hood.
   expect is_painted(tab, 229.0, 392.0, 0xf590ad)  // Aunt Maud's coat.
 }
