@@ -138,7 +138,7 @@ fn notice(take happening: Happening) {
 fn enter_stage() {
   sound.play_stage(@attempt.game.stage)
   if @attempt.game.stage is not :over(_) { return }
-  if @attempt.tally() is not none { saved.record(@attempt.game) }
+  if @attempt.tally() is not none { saved.record(@attempt) }
   catch_up()
   @attempt.enter_time()
   offer_course()

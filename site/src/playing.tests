@@ -47,7 +47,9 @@ pub fn lay_late(tab: BrowserTab) {
   lay_straight(tab)
 }
 
-pub fn await_card(tab: BrowserTab) { expect becomes_true(150s, () => tab.is_visible(css(".verdict"))) }
+pub fn await_card(tab: BrowserTab) {
+  expect becomes_true(150s, () => tab.is_visible(css(".verdict")))
+}
 
 pub fn dash_home(tab: BrowserTab) {
   tab.key_down("left")
@@ -114,7 +116,8 @@ pub fn shows_whole_card(tab: BrowserTab) -> Bool {
 // Tries the open card in windows of every shape, and ends in the tests' usual small one.
 pub fn check_card_fits(tab: BrowserTab) {
   for (width, height) in [
-    (844, 390), (667, 375), (932, 430), (360, 700), (1024, 560), (1024, 561), (1024, 700), (1024, 701), (700, 500),
+    (844, 390), (667, 375), (932, 430), (360, 700), (1024, 560), (1024, 561), (1024, 700),
+    (1024, 701), (700, 500),
   ] {
     tab.resize(width, height)
     expect shows_whole_card(tab)

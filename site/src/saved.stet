@@ -1,7 +1,7 @@
 // What the browser keeps between visits.
 import storage
+import ./rules/attempt { Attempt }
 import ./rules/course { Course }
-import ./rules/game { Game }
 import ./rules/night { Night }
 import ./rules/packing
 import ./rules/score { Album }
@@ -9,7 +9,11 @@ import ./rules/score { Album }
 live album_slot = storage.slot("album", Album {})
 pub live album = @album_slot.value
 
-pub fn record(game: Game) { @album_slot.change(it => it.record(game)) }
+pub fn record(attempt: Attempt) {
+  proved require not attempt.is_rematch
+
+  @album_slot.change(it => it.record(attempt.game))
+}
 
 // Each night's course has its own key, so that a spoiled one harms nothing else. They aren't slots,
 // which would fill the storage with copies of what couldn't be read.
@@ -35,6 +39,8 @@ pub fn discard_course(night: Night) {
 
 // Saves a course if it's to be kept, or has beaten its kept record. Returns false if that failed.
 pub fn offer_course(course: Course, is_chosen: Bool) -> Bool {
+  claim before Storage.set(_, key, _) { key != "album" and last Course.replaces returned true }
+
   if not course.replaces(load_course(course.night), is_chosen) { return true }
 
   // Some room is held meanwhile, so that a course never leaves too little for a later best.

@@ -34,7 +34,14 @@ fn run_frames(canvas: HTMLCanvasElement) {
     fit(canvas, size)
     play.run_frame((now - last_frame).clamp(0.0, longest_frame_ms) / 1000.0, size)
     ghost = play.attempt.ghost?.beetle()
-    draw_scene(pen, play.camera.frame(size), play.attempt.game, ghost, play.recents, wobble_time(now))
+    draw_scene(
+      pen,
+      play.camera.frame(size),
+      play.attempt.game,
+      ghost,
+      play.recents,
+      wobble_time(now),
+    )
     last_frame = now
   }
 }

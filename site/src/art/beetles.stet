@@ -43,7 +43,12 @@ pub fn draw_ghost(shot: Shot, ghost: Beetle, trail: Trail) {
   place = if ghost.is_home() { xy(70, 78) } else { ghost.place(trail) }
   shot.glow(place, xy(56, 56), "225 245 255", 0.85)
   shot.pen.global_alpha = 0.45
-  if ghost.is_home() { draw_feasting(shot, :you, place) } else { draw_runner(shot, ghost, place, 1.1) }
+  if ghost.is_home() {
+    draw_feasting(shot, :you, place)
+  } else {
+    draw_runner(shot, ghost, place, 1.1)
+  }
+
   shot.pen.global_alpha = 1.0
 }
 
@@ -62,7 +67,10 @@ fn draw_waiting(shot: Shot, game: Game) {
 }
 
 fn draw_runner(shot: Shot, beetle: Beetle, place: Vector, size: F64) {
-  if beetle.is_home() { return draw_feasting(shot, beetle.breed, perch_of(beetle.breed)) }
+  if beetle.is_home() {
+    return draw_feasting(shot, beetle.breed, perch_of(beetle.breed))
+  }
+
   if not shot.shows(place, 120.0) { return }
   if beetle.tumble > 0 { return draw_tumble(shot, beetle, place) }
   lift = (F64(beetle.flight) / F64(flight_ticks) * pi).sin()

@@ -1,7 +1,7 @@
 // One go at a night, or one rematch. It notes the player's steering, so that it can be played
 // again.
 import ./beetle { Beetle }
-import ./course { Course, Run }
+import ./course { Course, Run, has_true_record }
 import ./game { Game }
 import ./ghost { Ghost }
 import ./happening { Happening }
@@ -28,15 +28,24 @@ pub type Attempt {
     identical(start.value, replayed(Game(@course.night), @course.way_out))
       and start.stage == :hatching
       and (@game.stage is :over(_) or identical(@game, replayed(start.value, @steering)))
+      and @game.race_time() == replayed(start.value, @steering).race_time()
   } else {
     @steering.is_empty()
+      and @game.stage is :opening | :seeping | :over(:collapsed) | :over(:snapped)
       and (@game.stage is :over(_)
         or identical(@game, replayed(Game(@course.night), @course.way_out)))
+  }
+  // Whatever is done with it, a course's record never gets slower.
+  claim every method {
+    if old @course.record is some(before) {
+      @course.record is some(best) and best.time <= before.time
+    }
   }
 
 // A night from its beginning, on which the course called `id` may be laid.
 pub fn Attempt.new(night: Night, id: Str) -> Attempt {
   claim identical(result.game, Game(night)) and not result.is_rematch
+  claim result.course.night == night and result.course.record is none and result.ghost is none
 
   Attempt { game: Game(night), is_rematch: false, course: Course { id, night, way_out: [] } }
 }
@@ -88,6 +97,7 @@ pub fn Attempt.advance(edit self, wish: Vector?) -> List<Happening> {
   // Only the game and the steering decide what happens next and what's heard, ghost or no ghost.
   claim identical((@game, result), ticked(old @game, wish))
   claim @is_rematch == old @is_rematch
+  claim identical(@course, Course { ..old @course, way_out: @course.way_out })
 
   // A rematch goes back to the very tick when the beetles were found.
   claim if old @countdown is none and old @game.stage == :seeping and @game.stage == :hatching {
@@ -132,12 +142,33 @@ pub fn Attempt.tally(self) -> Tally? {
 
 // Enters the race for its course's record, if the player got home.
 pub fn Attempt.enter_time(edit self) {
+  // Only a lower time changes the record. Its steering, replayed on this course, takes just that
+  // long.
+  claim if @game.race_time() is some(time)
+      and not (old @course.record is some(best) and best.time <= time) {
+    @is_new_record and @course.time() == time and has_true_record(@course)
+  } else {
+    identical(@course, old @course) and (not @is_new_record or old @is_new_record)
+  }
+
   time = @game.race_time() else return
   @is_new_record = @course.enter(Run { time, steering: @steering })
 }
 
 // Takes on a lower record that another tab has set on this course.
 pub fn Attempt.hear_of(edit self, kept: Course) {
+  // A record never comes from another course, even one that has the same route.
+  spec mine = old @course
+  claim if kept.id == mine.id
+      and kept.night == mine.night
+      and kept.way_out == mine.way_out
+      and kept.record is some(theirs)
+      and not (mine.record is some(best) and best.time <= theirs.time) {
+    identical(@course, Course { ..mine, record: kept.record }) and not @is_new_record
+  } else {
+    identical(self, old self)
+  }
+
   if @course.is_same_as(kept) and kept.record is some(best) and @course.enter(best) {
     @is_new_record = false
   }

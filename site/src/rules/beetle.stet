@@ -27,11 +27,11 @@ const turning_radius = 72.0
 const toehold = 15.0
 
 // `pace` scales a beetle's top speed.
-pub table Breed | title: Str | pace: F64 {
-  you           | "You" | 1.0
-  sexton        | "Sexton" | 0.94
-  mortimer      | "Mortimer" | 0.88
-  rancida       | "Rancida" | 0.82
+pub table Breed | title: Str   | pace: F64 {
+  you           | "You"        | 1.0
+  sexton        | "Sexton"     | 0.94
+  mortimer      | "Mortimer"   | 0.88
+  rancida       | "Rancida"    | 0.82
   old_giblet    | "Old Giblet" | 0.74
 }
 

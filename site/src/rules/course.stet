@@ -1,16 +1,23 @@
 // A course, and the best run that it has had.
+import ./game { Game }
 import ./night { Night }
-import ./replay { Steering }
+import ./replay { Steering, replayed }
 
 // A race that got home. `time` is in hundredths of a second, and `steering` begins with the
 // countdown.
 pub data Run { time: Int, steering: Steering }
 
-// `way_out` goes from the flower's opening to the beetles, and `id` tells apart two courses that were
-// steered alike.
+// `way_out` goes from the flower's opening to the beetles, and `id` tells apart two courses that
+// were steered alike.
 pub data Course { id: Text, night: Night, way_out: Steering, record: Run? = none }
 
 pub fn Course.time(self) -> Int? { @record?.time }
+
+// Its record's steering gets home on this course, in just the record's time.
+pub spec fn has_true_record(course: Course) -> Bool {
+  start = replayed(Game(course.night), course.way_out)
+  course.record is some(best) and replayed(start, best.steering).race_time() == best.time
+}
 
 // Enters a run that was made on this course, and returns whether it's a new record.
 pub fn Course.enter(edit self, run: Run) -> Bool {
@@ -29,9 +36,11 @@ pub fn Course.is_same_as(self, other: Course) -> Bool {
 // Whether it's to be saved in the place of whatever is `kept` for its night. `is_chosen` says that
 // the player has asked to keep it.
 pub fn Course.replaces(self, kept: Course?, is_chosen: Bool) -> Bool {
-  claim result == (@record is some(mine) and if kept is some(other) and other.record is some(best) {
-    if @is_same_as(other) { mine.time < best.time } else { is_chosen }
-  })
+  claim result
+    == (@record is some(mine)
+      and if kept is some(other) and other.record is some(best) {
+        if @is_same_as(other) { mine.time < best.time } else { is_chosen }
+      })
 
   // Nobody loses a kept course without asking to, or finds that its record has got slower.
   claim if result and kept is some(other) and other.record is some(best) {

@@ -57,6 +57,11 @@ pub fn Game.seconds_left(self) -> Int { @bloom.ceil_div(ticks_per_second) }
 
 // In hundredths of a second, once the player is home.
 pub fn Game.race_time(self) -> Int? {
+  claim (result is not none) == (@stage is :over(:home(_)))
+  claim if result is some(time) and @race is some(race) {
+    (time - 1) * ticks_per_second < race.player.ticks * 100 <= time * ticks_per_second
+  }
+
   if @stage is :over(:home(_)) { @race?.player.time() } else { none }
 }
 
@@ -160,13 +165,17 @@ pub fn Game.advance(edit self, wish: Vector?, edit happenings: List<Happening>) 
     }
   }
 
-  // A beetle's clock starts from nothing, and counts each tick of the race until it's home.
+  // The clocks start from nothing, and the player's counts each tick of the race and no other.
   claim if old @stage == :seeping and @stage == :hatching and @race is some(race) {
     race.player.ticks == 0 and every rival in race.rivals { rival.ticks == 0 }
   }
 
   claim if old @stage == :racing and old @race is some(before) and @race is some(race) {
     race.player.ticks == before.player.ticks + 1
+  }
+
+  claim if old @stage is :over(_) and old @race is some(before) {
+    @race is some(race) and race.player.ticks == before.player.ticks
   }
 
   // The player's place is one behind each rival that's home already, and an ending is final.

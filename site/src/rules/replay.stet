@@ -33,6 +33,7 @@ pub fn replay(start: Game, steering: [Vector?]) -> Game {
   var game = start
   for tick, wish in steering {
     invariant identical(game, replayed(start, steering[..tick]))
+
     _ = play_tick(edit game, wish)
   }
 

@@ -8,6 +8,7 @@ pub view Hud(attempt: Attempt) {
   live fainted = attempt.game.house.crowd.fallen.size
 
   game = attempt.game
+
   <div class="hud">
     <header>
       <dl class="gauges">

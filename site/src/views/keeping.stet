@@ -21,6 +21,8 @@ pub view Keeping(course: Course) {
         "Keeping this one replaces night {course.night.number()}’s course, and its record of {race_time(time)}."
       }
     </p>
-    if not @is_kept { <button on.click={play.keep_course()}>"Keep this course"</button> }
+    if not @is_kept {
+      <button on.click={play.keep_course()}>"Keep this course"</button>
+    }
   </div>
 }

@@ -65,7 +65,9 @@ view RematchChoices(night: Night) {
   <div class="choices">
     <button class="primary" autofocus on.click={play.race_again()}>"Race it again"</button>
     // A course can outlast the album, and mustn't be a way into a night that's shut.
-    <button disabled={not saved.album.is_open(night)} on.click={play.begin(night)}>"Lay a new course"</button>
+    <button disabled={not saved.album.is_open(night)} on.click={play.begin(night)}>
+      "Lay a new course"
+    </button>
     <button on.click={play.show_title()}>"All nights"</button>
   </div>
 }
@@ -123,7 +125,9 @@ view Prize(is_won: Bool, children: view()) {
 
 view Results(attempt: Attempt, position: Int) {
   <hgroup>
-    <h2>if attempt.is_new_record { "New record!" } else { {greeting(attempt.game.night, position)} }</h2>
+    <h2>
+      if attempt.is_new_record { "New record!" } else { {greeting(attempt.game.night, position)} }
+    </h2>
     if attempt.course.time() is some(record) {
       <p>"This course’s record is " <b>{race_time(record)}</b> "."</p>
     }
@@ -135,7 +139,11 @@ view Results(attempt: Attempt, position: Int) {
         <i style.background-color={shell_of(runner.breed)}></i>
         <span>{runner.breed.title}</span>
         <span>
-          if runner.is_home() { {race_time(runner.time())} } else { "{runner.meters_to_go()} m behind" }
+          if runner.is_home() {
+            {race_time(runner.time())}
+          } else {
+            "{runner.meters_to_go()} m behind"
+          }
         </span>
       </li>
     }

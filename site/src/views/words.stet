@@ -12,7 +12,9 @@ pub table ordinal(position: Int) -> Text {
   else => "{position}th"
 }
 
-pub fn race_time(hundredths: Int) -> Text { "{hundredths / 100}.{(hundredths % 100).zero_pad(2)} s" }
+pub fn race_time(hundredths: Int) -> Text {
+  "{hundredths / 100}.{(hundredths % 100).zero_pad(2)} s"
+}
 
 expect [0, 905, 12_340].map(race_time) == ["0.00 s", "9.05 s", "123.40 s"]
 
