@@ -14,6 +14,8 @@ data Hold { wish: (F64, F64)?, ticks: u16 }
 data Parcel is Bytes { id: Text, night: Night, way_out: List<Hold>, time: Int, run: List<Hold> }
 
 pub fn pack(course: Course) -> Text {
+  claim identical(unpack(result, course.night), some(course))
+
   best = course.record else panic("only a course with a record is kept")
   var packed = bytes.encode(Parcel {
     id: course.id,
@@ -39,17 +41,40 @@ pub fn unpack(text: Str, night: Night) -> Course? {
   Course { id: parcel.id, night, way_out: steering_of(parcel.way_out), record }
 }
 
+// The steering that some holds stand for.
+spec fn spelled_out(holds: [Hold]) -> [Vector?] { holds.flat_map(hold => wishes_in(hold)) }
+
+spec fn wishes_in(hold: Hold) -> [Vector?] {
+  range_list(0, hold.ticks).map(_ => hold.wish.map(((x, y)) => xy(x, y)))
+}
+
 fn holds_in(steering: [Vector?]) -> List<Hold> {
+  claim identical(spelled_out(result), steering)
+
   var holds = List<Hold>()
-  for aim in steering {
+  for tick, aim in steering {
+    invariant identical(spelled_out(holds), steering[..tick])
+
     wish = aim.map(it => (it.x, it.y))
     if holds.last() is some(last)
         and last.ticks < u16.max_value()
         and bits_of(last.wish) == bits_of(wish) {
+      spec held = copy last
+      spec earlier = holds[..holds.size - 1]
+      prove identical(held.wish, wish)
+      prove identical(holds, earlier + [held])
+      prove identical(spelled_out(holds), spelled_out(earlier) + wishes_in(held))
       holds[holds.size - 1].ticks += 1
+      spec longer = holds[holds.size - 1]
+      prove identical(holds, earlier + [longer])
+      prove identical(wishes_in(longer), wishes_in(held) + [aim])
+      prove identical(spelled_out(holds), spelled_out(earlier) + wishes_in(longer))
     } else {
       holds.push(Hold { wish, ticks: 1 })
+      prove identical(wishes_in(Hold { wish, ticks: 1 }), [aim])
     }
+
+    prove identical(steering[..tick + 1], steering[..tick] + [aim])
   }
 
   holds
@@ -58,5 +83,7 @@ fn holds_in(steering: [Vector?]) -> List<Hold> {
 fn bits_of(wish: (F64, F64)?) -> (u64, u64)? { wish.map(((x, y)) => (x.bits(), y.bits())) }
 
 fn steering_of(holds: [Hold]) -> Steering {
+  claim identical(result, spelled_out(holds))
+
   holds.flat_map(hold => List.filled(hold.ticks, hold.wish.map(((x, y)) => xy(x, y))))
 }
