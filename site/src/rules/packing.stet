@@ -53,6 +53,7 @@ fn holds_in(steering: [Vector?]) -> List<Hold> {
 
   var holds = List<Hold>()
   for tick, aim in steering {
+    // The holds so far stand for the ticks so far.
     invariant identical(spelled_out(holds), steering[..tick])
 
     wish = aim.map(it => (it.x, it.y))
@@ -61,9 +62,6 @@ fn holds_in(steering: [Vector?]) -> List<Hold> {
         and bits_of(last.wish) == bits_of(wish) {
       spec held = copy last
       spec earlier = holds[..holds.size - 1]
-      prove identical(held.wish, wish)
-      prove identical(holds, earlier + [held])
-      prove identical(spelled_out(holds), spelled_out(earlier) + wishes_in(held))
       holds[holds.size - 1].ticks += 1
       spec longer = holds[holds.size - 1]
       prove identical(holds, earlier + [longer])
@@ -71,10 +69,7 @@ fn holds_in(steering: [Vector?]) -> List<Hold> {
       prove identical(spelled_out(holds), spelled_out(earlier) + wishes_in(longer))
     } else {
       holds.push(Hold { wish, ticks: 1 })
-      prove identical(wishes_in(Hold { wish, ticks: 1 }), [aim])
     }
-
-    prove identical(steering[..tick + 1], steering[..tick] + [aim])
   }
 
   holds
