@@ -1,7 +1,9 @@
-import test_tabs { BrowserTab, css }
+import test_tabs { BrowserTab, css, wait }
 import ./playing {
   await_card, check_card_fits, choices, dash_home, gauges, lay_straight, small_tab, straight_trot,
 }
+import ./rules/attempt { rematch_on }
+import ./rules/replay { replay }
 
 with test_tabs
 
@@ -24,10 +26,20 @@ test "a night's first course is kept at once, and another only when it's chosen"
   offer = "Keeping this one replaces night 1’s course, and its record of 21.77 s."
   expect keeping(tab) == offer and kept_time(tab) == 2177 and tab.is_focused("Next night")
   check_card_fits(tab)
+
+  // A refusal makes the fullest cards, for a night and for a rematch.
   tab.set_storage_full(true)
-  tab.tap("Keep this course")
-  expect keeping(tab) == "This course couldn’t be saved, and lasts until you leave it. " + offer
-  check_card_fits(tab)
+  for is_rematch in [false, true] {
+    if is_rematch {
+      tab.click("Race it again")
+      dash_home(tab)
+    }
+
+    tab.tap("Keep this course")
+    expect keeping(tab) == "This course couldn’t be saved, and lasts until you leave it. " + offer
+    check_card_fits(tab)
+  }
+
   tab.set_storage_full(false)
 
   // A lost rematch has the offer too.
@@ -111,4 +123,26 @@ test "a course isn't given the last of the room, which later bests will need" {
   dash_home(tab)
   expect tab.stored(:local, "album") is not none
   expect (kept_time(tab) == 994) == is_kept and keeping(tab).contains("couldn’t") != is_kept
+}
+
+test "a night that's steered with a restless mouse is saved so that it replays to the same time" {
+  set_time_limit(240s)
+  tab = small_tab()
+  tab.click("Start night 1")
+  tab.point_at(css("canvas"), 650.0, 280.0)
+  tab.pointer_down()
+  var frame = 0
+  while not tab.is_visible(css(".verdict")) {
+    x = if tab.count(css(".rival")) == 0 { 650.0 } else { 50.0 }
+    tab.point_at(css("canvas"), x, 280.0 + 70.0 * F64(frame).sin())
+    wait(250ms)
+    frame += 1
+  }
+
+  text = tab.stored(:local, "course/first") else panic("no course is kept")
+  course = packing.unpack(text, :first) else panic("it can't be read")
+  start = rematch_on(course) else panic("it doesn't lead to the beetles")
+  best = course.record else panic("it has no record")
+  expect text.size > 2000 and replay(start.game, best.steering).race_time() == best.time
+  expect tab.is_visible("You raced it in {(F64(best.time) / 100.0).to_fixed(2)} s.")
 }
