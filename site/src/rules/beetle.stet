@@ -86,6 +86,8 @@ pub fn Beetle.place(self, trail: Trail) -> Vector {
 // A fat road is a fast one.
 fn Beetle.top_speed(self, trail: Trail) -> F64 { (290.0 + trail.lump.width() * 1.2) * @pace }
 
+pub fn Beetle.launch(edit self, trail: Trail) { @speed = @top_speed(trail) }
+
 // Moves on for a tick. With a wish it dashes that way, and with none it follows its nose.
 pub fn Beetle.run(edit self, trail: Trail, wish: Vector?, wind: Vector) {
   claim 0 <= @to_go <= max(old @to_go - crawl, 0)

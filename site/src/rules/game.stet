@@ -1,5 +1,5 @@
 // One night, from the flower's opening to the last beetle's return.
-import ./beetle { crawl, hairs_per_cm, trot }
+import ./beetle { Beetle, crawl, hairs_per_cm, trot }
 import ./glasshouse { Glasshouse }
 import ./happening { Happening }
 import ./night { Night }
@@ -11,6 +11,9 @@ import ./vector { Vector }
 
 pub const opening_ticks = 2 * ticks_per_second
 pub const hatching_ticks = 3 * ticks_per_second
+
+// A dash that begins this near the countdown's end makes a flying start.
+const flying_start_ticks = ticks_per_second / 2
 
 // A race begins with at least this much more time than a trot needs, which pays for a few falls.
 const leeway_ticks = 4 * ticks_per_second
@@ -31,9 +34,14 @@ pub type Game {
   pub readonly bloom: Int,
   // The ticks that were added to those when the race began.
   pub readonly reprieve: Int = 0,
+  // How much of the countdown the dash that's under way has lasted for.
+  pub readonly dash_ticks: Int = 0,
+  pub readonly has_flying_start: Bool = false,
 }
   // Once the beetles are found, there's a race.
   claim if @stage is :hatching | :racing | :over(:home(_)) { @race is not none }
+  // Nobody has a flying start before the race starts.
+  claim if @stage is :opening | :seeping | :hatching { not @has_flying_start }
   // Everyone who faints lies on the trail.
   claim every body in @house.crowd.fallen {
     any point in @trail.points { identical(point, body.belly) }
@@ -143,8 +151,17 @@ pub fn Game.advance(edit self, wish: Vector?, edit happenings: List<Happening>) 
 
   // No stretch of it is skipped: the player waits for the start, and then goes at most 10 cm a
   // tick.
-  claim if old @stage == :hatching { identical(@race, old @race) }
+  claim if old @stage == :hatching and not @has_flying_start { identical(@race, old @race) }
   claim if old @stage == :racing { to_go(self) >= to_go(old self) - 10 * hairs_per_cm }
+
+  // A flying start puts the player at the road's top speed, and changes nothing else in the race.
+  claim if @has_flying_start != old @has_flying_start {
+    speed = (290.0 + @trail.lump.width() * 1.2) * (old @race?.player.pace else 0.0)
+    old @stage == :hatching
+      and @stage == :racing
+      and old @race is some(before)
+      and identical(@race, some(Race { ..before, player: Beetle { ..before.player, speed } }))
+  }
 
   claim if @stage == :racing { old @stage is :hatching | :racing }
   claim if @stage is :over(:home(_)) and @stage != old @stage {
@@ -239,7 +256,7 @@ pub fn Game.advance(edit self, wish: Vector?, edit happenings: List<Happening>) 
   match @stage {
     :opening => if @stage_ticks >= opening_ticks { @begin(:seeping) }
     :seeping => @seep(wish, edit happenings)
-    :hatching => if @stage_ticks >= hatching_ticks { @begin(:racing) }
+    :hatching => @count_down(wish)
     :racing => @run_race(wish, edit happenings)
     :over(:home(_)) => if edit @race is some(race) {
       race.move_rivals(@trail, edit @house, edit happenings)
@@ -250,6 +267,7 @@ pub fn Game.advance(edit self, wish: Vector?, edit happenings: List<Happening>) 
 
 fn Game.begin(edit self, stage: Stage) {
   proved require if stage is :hatching | :racing | :over(:home(_)) { @race is not none }
+  proved require if stage is :opening | :seeping | :hatching { not @has_flying_start }
 
   @stage = stage
   @stage_ticks = 0
@@ -272,6 +290,16 @@ fn Game.hatch(edit self) {
   @bloom += shortfall
   @race = race
   @begin(:hatching)
+}
+
+fn Game.count_down(edit self, wish: Vector?) {
+  proved require @race is not none
+
+  @dash_ticks = if wish is none { 0 } else { @dash_ticks + 1 }
+  if @stage_ticks < hatching_ticks { return }
+  @begin(:racing)
+  @has_flying_start = 0 < @dash_ticks <= flying_start_ticks
+  if @has_flying_start and edit @race is some(race) { race.player.launch(@trail) }
 }
 
 fn Game.run_race(edit self, wish: Vector?, edit happenings: List<Happening>) {

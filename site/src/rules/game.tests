@@ -1,7 +1,8 @@
 import math { tau }
 import random
 import ./players {
-  careful, come_home, fall_off, go_out, greedy, hands_off, hold, late_stink, played, straight,
+  careful, come_home, fall_off, go_out, greedy, hands_off, hold, homeward, laid, late_stink, played,
+  straight,
 }
 import ./score { tally_of }
 import ./vector { toward, xy }
@@ -171,4 +172,57 @@ test "after a greedy sixth night, every hat and pram rests in front of the back 
   props = game.house.props
   expect props.filter(prop => prop.is_rolling() or prop.place.y - prop.radius() < -410.0) == []
   expect props.count(prop => prop.kind is :hat(_)) == game.house.crowd.fallen.size
+}
+
+// The straight course, after a countdown in which left is held for the last `ticks`.
+fn started(night: Night, ticks: Int) -> Game {
+  var game = laid(night, straight).game
+  hold(edit game, none, 360 - ticks)
+  hold(edit game, xy(-1, 0), ticks)
+  game
+}
+
+test "a dash that begins in the countdown's last half second is a flying start, and no other" {
+  (ticks, time) = each((360, 994), (90, 994), (61, 994), (60, 975), (30, 975), (1, 975), (0, 994))
+  var game = started(:first, ticks)
+  expect game.stage == :racing and game.stage_ticks == 0
+  expect game.has_flying_start == (time == 975)
+  come_home(edit game, homeward)
+  expect game.race_time() == time
+}
+
+test "only the dash that's under way at the start counts, wherever it turns" {
+  (left, up) = (some(xy(-1, 0)), some(xy(0, -1)))
+  (holds, is_flying) = each<(List<(Vector?, Int)>, Bool)>(
+    ([(left, 240), (none, 90), (left, 30)], true),
+    ([(left, 329), (none, 1), (left, 30)], true),
+    ([(none, 300), (up, 30), (left, 30)], true),
+    ([(up, 330), (left, 30)], false),
+    ([(none, 300), (left, 30), (none, 30)], false),
+    ([(none, 300), (left, 59), (none, 1)], false),
+  )
+
+  var game = laid(:first, straight).game
+  for (wish, ticks) in holds { hold(edit game, wish, ticks) }
+  expect game.stage == :racing and game.has_flying_start == is_flying
+  expect is_flying or game.race == started(:first, 0).race
+}
+
+test "after a flying start, letting go still brakes, and a beetle can still fall off" {
+  var game = started(:first, 30)
+  hold(edit game, xy(-1, 0), 30)
+  come_home(edit game, hands_off)
+  expect game.race_time() == 2129
+
+  game = started(:first, 30)
+  hold(edit game, xy(0, -1), 120)
+  expect game.race is some(race) and race.player.tumble > 0
+}
+
+test "a flying start on night 2 scores only by the time that it saves" {
+  (ticks, time, score) = each((30, 1180, 3140), (360, 1201, 3120))
+  var game = started(:second, ticks)
+  come_home(edit game, homeward)
+  expect game.stage == :over(:home(1)) and game.race_time() == time
+  expect tally_of(game)?.score() == score
 }
