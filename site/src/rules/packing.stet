@@ -4,6 +4,7 @@ import bytes { Bytes }
 import codec
 import crc
 import ./course { Course, Run }
+import ./game { hatching_ticks }
 import ./night { Night }
 import ./replay { Steering }
 import ./vector { Vector, xy }
@@ -12,6 +13,10 @@ import ./vector { Vector, xy }
 data Hold { wish: (F64, F64)?, ticks: u16 }
 
 data Parcel is Bytes { id: Text, night: Night, way_out: List<Hold>, time: Int, run: List<Hold> }
+
+// This begins every run that has been saved since there were flying starts. A new field would make
+// the course unreadable to an older page that's still open, which would then save another over it.
+const flying_start_mark = Hold { wish: none, ticks: 0 }
 
 pub fn pack(course: Course) -> Text {
   claim identical(unpack(result, course.night), some(course))
@@ -22,7 +27,7 @@ pub fn pack(course: Course) -> Text {
     night: course.night,
     way_out: holds_in(course.way_out),
     time: best.time,
-    run: holds_in(best.steering),
+    run: [flying_start_mark] + holds_in(best.steering),
   })
 
   packed.put_be32(crc.crc32(0, packed))
@@ -37,7 +42,13 @@ pub fn unpack(text: Str, night: Night) -> Course? {
   if end < 0 or packed.be32(end) != crc.crc32(0, packed[..end]) { return none }
   parcel = try bytes.try_decode<Parcel>(packed[..end])
   if parcel.night != night { return none }
-  record = Run { time: parcel.time, steering: steering_of(parcel.run) }
+  var record = Run { time: parcel.time, steering: steering_of(parcel.run) }
+
+  // An older run's countdown earned nothing, and mustn't earn its ghost a flying start now.
+  if parcel.run.first() != flying_start_mark {
+    record.steering[..min(hatching_ticks, record.steering.size)].fill(none)
+  }
+
   Course { id: parcel.id, night, way_out: steering_of(parcel.way_out), record }
 }
 

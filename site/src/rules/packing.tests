@@ -1,5 +1,5 @@
 import ./attempt { rematch_on }
-import ./players { homeward, laid, raced, straight }
+import ./players { hands_off, homeward, laid, raced, straight }
 import ./replay { replay }
 
 test "any course is read back as it was packed" (
@@ -56,4 +56,31 @@ test "a course that was saved by the first release still takes 23.50 s" {
   start = rematch_on(course) else panic("it doesn't lead to the beetles")
   expect course.time() == 2350
   expect course.record.map(run => replay(start.game, run.steering))?.race_time() == 2350
+}
+
+// Night 1's straight course. Left was pressed a quarter of a second before the start, when that
+// earned nothing.
+const well_timed_old_course = "hdhdB2S/edjG1+9IYSBjb3Vyc2WiAtt9Yc0ZSgHgGcYEYuIAAAAAAADwv+IAAAAAAAAA"
+  + "AMDAkBniA6EC231hzRmTCWLiAAAAAAAA8D/iAAAAAAAAAACHS/vz"
+
+fn ghost_time(course: Course) -> Int? {
+  rematch = raced(try rematch_on(course), hands_off)
+  rematch.ghost?.game.race_time()
+}
+
+test "a record from before flying starts isn't given one, even once it has been saved again" {
+  course = unpack(well_timed_old_course, :first) else panic("it can't be read")
+  expect course.time() == 994 and ghost_time(course) == 994
+  expect unpack(pack(course), :first) == course
+}
+
+test "a record that's steered like that now keeps its flying start" {
+  var won = raced(
+    laid(:first, straight),
+    game => if game.stage == :hatching and game.stage_ticks < 330 { none } else { homeward(game) },
+  )
+
+  won.enter_time()
+  course = unpack(pack(won.course), :first) else panic("it can't be read")
+  expect course.time() == 975 and ghost_time(course) == 975
 }
