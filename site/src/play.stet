@@ -136,7 +136,7 @@ fn notice(take happening: Happening) {
 }
 
 fn enter_stage() {
-  sound.play_stage(@attempt.game.stage)
+  sound.play_stage(@attempt.game)
   if @attempt.game.stage is not :over(_) { return }
   if @attempt.tally() is not none { saved.record(@attempt) }
   catch_up()

@@ -1,6 +1,8 @@
 // What the page tests share.
 import test_tabs { BoundingBox, BrowserTab, becomes_true, css, open_blank_tab, open_tab, wait }
 import ./rules/night { Night }
+import ./rules/packing { pack }
+import ./rules/players { hands_off, laid, raced, straight }
 import ./rules/vector { Vector, xy }
 
 // Four frames a second is the fewest at which the game runs at full speed.
@@ -38,6 +40,40 @@ pub fn lay_straight(tab: BrowserTab) {
   expect becomes_true(40s, () => tab.is_visible("You’re a beetle! 1"))
   tab.key_up("right")
 }
+
+// Holds right until the first frame of the countdown.
+pub fn reach_countdown(tab: BrowserTab) {
+  tab.key_down("right")
+  wait(15s)
+  while not tab.is_visible("You’re a beetle! 3") { wait(250ms) }
+  tab.key_up("right")
+}
+
+// The title screen of a browser that keeps the straight course, with a trot for its record.
+pub fn tab_with_course() -> BrowserTab {
+  var trotted = raced(laid(:first, straight), hands_off)
+  trotted.enter_time()
+  tab = small_tab()
+  tab.store(:local, "course/first", pack(trotted.course))
+  tab
+}
+
+// Each step is a key that goes down (+) or up (-), milliseconds to wait, or a key to press.
+pub fn follow(tab: BrowserTab, steps: Str) {
+  for step in steps.split(' ') {
+    if step.strip_prefix("+") is some(key) {
+      tab.key_down(key)
+    } else if step.strip_prefix("-") is some(key) {
+      tab.key_up(key)
+    } else if step.to_int() is some(ms) {
+      wait(Duration.from_ms(ms))
+    } else {
+      tab.press(step)
+    }
+  }
+}
+
+pub fn big_words(tab: BrowserTab) -> Text { tab.texts(css(".headline")).join("") }
 
 // Holds left for the first 12 seconds of the way out, and then right.
 pub fn lay_late(tab: BrowserTab) {

@@ -1,6 +1,6 @@
 // Every noise is a slide from one pitch to another, which is how plasticine would sound.
 import browser
-import ./rules/game { Stage }
+import ./rules/game { Game }
 import ./rules/happening { Happening }
 import ./saved
 
@@ -71,11 +71,15 @@ pub fn play_happening(happening: Happening) {
   }
 }
 
-pub fn play_stage(stage: Stage) {
-  match stage {
+pub fn play_stage(game: Game) {
+  match game.stage {
     :opening => slide(:triangle, 70.0, 260.0, 1.7)
     :seeping => slide(:sawtooth, 120.0, 42.0, 0.8, volume: 0.24)
     :hatching => for count in 0..3 { slide(:triangle, 392.0, 392.0, 0.2, delay: F64(count)) }
+    :racing if game.has_flying_start => {
+      slide(:sawtooth, 196.0, 1568.0, 0.35, volume: 0.1)
+      slide(:triangle, 1568.0, 1568.0, 0.3, delay: 0.3)
+    }
     :racing => slide(:triangle, 784.0, 784.0, 0.5)
     :over(:home(_)) => tune([12, 16, 19, 24, 19, 24, 28], 0.12)
     :over(_) => tune([10, 9, 8, 7], 0.35, sag: 0.94)

@@ -35,12 +35,16 @@ pub fn must_dash(game: Game) -> Bool {
 
 // The large words in the middle of the screen.
 pub fn headline(game: Game) -> Text {
+  spec is_starting = game.stage == :racing and game.stage_ticks.abs() < ticks_per_second
+  claim (result == "Flying start!") == (is_starting and game.has_flying_start)
+  claim (result == "Scuttle!") == (is_starting and not game.has_flying_start)
+
   seconds = game.stage_ticks / ticks_per_second
   match game.stage {
     :opening => "Night {game.night.number()}: {game.night.title}"
     :hatching => "You’re a beetle! {hatching_ticks / ticks_per_second - seconds}"
-    :racing => if seconds == 0 { "Scuttle!" } else { "" }
-    :seeping | :over(_) => ""
+    :racing if seconds == 0 => if game.has_flying_start { "Flying start!" } else { "Scuttle!" }
+    :seeping | :racing | :over(_) => ""
   }
 }
 
