@@ -13,6 +13,9 @@ type Pointer =
 var held_keys = Set<Text>()
 var pointer = Pointer.away
 
+// Since the countdown's last tick, something has been pressed while nothing else was held.
+var is_fresh_press = false
+
 table direction_of(code: Str) -> Vector? {
   "ArrowLeft" or "KeyA"  => xy(-1, 0)
   "ArrowRight" or "KeyD" => xy(1, 0)
@@ -25,9 +28,14 @@ pub fn is_steering_key(event: KeyEvent) -> Bool {
   direction_of(event.code) is not none and not (event.ctrl or event.meta or event.alt)
 }
 
+fn is_holding() -> Bool {
+  not @held_keys.is_empty() or @pointer is :mouse(_, true) | :finger(_, _, _)
+}
+
 // Keys are followed on every screen, so that one can be held ready before play goes on.
 pub fn press_key(event: KeyEvent) {
   if not is_steering_key(event) { return }
+  if not is_holding() and not event.repeat { @is_fresh_press = true }
   @held_keys.add(event.code)
 
   // Otherwise a mouse that's lying idle would take over between key presses.
@@ -37,6 +45,7 @@ pub fn press_key(event: KeyEvent) {
 pub fn lift_key(event: KeyEvent) { @held_keys.swap_remove(event.code) }
 
 pub fn press_pointer(event: PointerEvent) {
+  if not is_holding() { @is_fresh_press = true }
   pixel = xy(event.x, event.y)
   if not event.touch {
     @pointer = :mouse(pixel, true)
@@ -83,4 +92,13 @@ pub fn wish(player: Vector, needs_press: Bool) -> Vector? {
   }
 
   if pointed.length() > dead_zone { pointed } else { none }
+}
+
+// The wish for one tick of the countdown, where a dash lasts until the player lets go. They may do
+// that and press again between two ticks, or point nowhere for a while without letting go.
+pub fn countdown_wish(aim: Vector?, is_dash_under_way: Bool) -> Vector? {
+  has_let_go = @is_fresh_press
+  @is_fresh_press = false
+  if has_let_go and is_dash_under_way { return none }
+  if aim is none and is_holding() { Vector {} } else { aim }
 }

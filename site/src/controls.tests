@@ -1,5 +1,5 @@
 import test_tabs { BrowserTab, css, wait }
-import ./playing { player_place, start_first_night }
+import ./playing { big_words, follow, player_place, start_first_night, tab_with_course }
 
 with test_tabs
 
@@ -117,4 +117,77 @@ test "leaving the tab lets go of every key, since the page won't hear it lifted"
   tab.show()
   tab.press("enter")
   expect not is_steered_up(tab)
+}
+
+fn at_countdown() -> BrowserTab {
+  tab = tab_with_course()
+  tab.click(css(".rematch"))
+  tab
+}
+
+test "a dash by keys ends when they're all let go, however briefly, and not when they cancel out" {
+  set_time_limit(120s)
+  (steps, words) = each(
+    ("+right 2500 +left 250 -right 250", "Scuttle!"),
+    ("2750 +left +right 250", "Scuttle!"),
+    ("+up 2750 -up +left 250", "Flying start!"),
+    ("+left 2750 p -left 1000 +left p 250", "Flying start!"),
+    ("2750 p +left 1000 p 250", "Flying start!"),
+    ("2500 +left 250 r 3000", "Scuttle!"),
+  )
+
+  tab = at_countdown()
+  follow(tab, steps)
+  expect big_words(tab) == words
+}
+
+test "a key that repeats after the tab was left is still the same dash" {
+  set_time_limit(120s)
+  tab = at_countdown()
+  follow(tab, "+left 2750")
+  tab.hide()
+  tab.show()
+  tab.key_repeat("left")
+  follow(tab, "p 250")
+  expect big_words(tab) == "Scuttle!"
+}
+
+test "a mouse's dash begins when its button is pressed" {
+  set_time_limit(120s)
+  (is_down_early, is_pressed_late) = (each(false, true), each(false, true))
+  tab = at_countdown()
+  tab.point_at(css("canvas"), 50.0, 280.0)
+  if is_down_early { tab.pointer_down() }
+  wait(2500ms)
+  if is_pressed_late {
+    if is_down_early { tab.pointer_up() }
+    tab.pointer_down()
+  }
+
+  wait(500ms)
+  expect big_words(tab) == (if is_pressed_late { "Flying start!" } else { "Scuttle!" })
+}
+
+test "a finger's dash begins when it's first dragged, and goes on through its stick's middle" {
+  set_time_limit(120s)
+  (early_x, words) = each((300.0, "Flying start!"), (330.0, "Scuttle!"))
+  tab = at_countdown()
+  tab.finger_down(css("canvas"), 300.0, 300.0)
+  tab.finger_move(css("canvas"), early_x, 300.0)
+  wait(2500ms)
+  tab.finger_move(css("canvas"), 300.0, 300.0)
+  wait(250ms)
+  tab.finger_move(css("canvas"), 200.0, 300.0)
+  wait(250ms)
+  expect big_words(tab) == words
+}
+
+test "at 60 frames a second, half a second early counts, and a frame more doesn't" {
+  set_time_limit(120s)
+  (steps, words) = each(("250 +left 500", "Flying start!"), ("230 +left 520", "Scuttle!"))
+  tab = at_countdown()
+  wait(2250ms)
+  tab.set_frame_rate(60)
+  follow(tab, steps)
+  expect big_words(tab) == words
 }

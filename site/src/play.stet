@@ -118,7 +118,13 @@ pub fn run_frame(seconds: F64, window: Vector) {
   var happenings = List<Happening>()
   @seconds_owed += seconds
   while @seconds_owed > tick_seconds / 2.0 {
-    happenings.append(@attempt.advance(wish))
+    tick_wish = if @attempt.game.stage == :hatching {
+      controls.countdown_wish(wish, @attempt.game.dash_ticks > 0)
+    } else {
+      wish
+    }
+
+    happenings.append(@attempt.advance(tick_wish))
     @seconds_owed -= tick_seconds
     if @attempt.game.stage_ticks == 0 { enter_stage() }
   }

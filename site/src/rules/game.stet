@@ -292,13 +292,20 @@ fn Game.hatch(edit self) {
   @begin(:hatching)
 }
 
+// A wish of zero is a hold that points nowhere. It isn't dashing, but it doesn't end a dash.
 fn Game.count_down(edit self, wish: Vector?) {
   proved require @race is not none
 
-  @dash_ticks = if wish is none { 0 } else { @dash_ticks + 1 }
+  is_dashing = wish is some(aim) and aim != Vector {}
+  @dash_ticks = if is_dashing or (wish is not none and @dash_ticks > 0) {
+    @dash_ticks + 1
+  } else {
+    0
+  }
+
   if @stage_ticks < hatching_ticks { return }
   @begin(:racing)
-  @has_flying_start = 0 < @dash_ticks <= flying_start_ticks
+  @has_flying_start = is_dashing and @dash_ticks <= flying_start_ticks
   if @has_flying_start and edit @race is some(race) { race.player.launch(@trail) }
 }
 

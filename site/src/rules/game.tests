@@ -192,12 +192,16 @@ test "a dash that begins in the countdown's last half second is a flying start, 
 }
 
 test "only the dash that's under way at the start counts, wherever it turns" {
-  (left, up) = (some(xy(-1, 0)), some(xy(0, -1)))
+  (left, up, nowhere) = (some(xy(-1, 0)), some(xy(0, -1)), some(xy(0, 0)))
   (holds, is_flying) = each<(List<(Vector?, Int)>, Bool)>(
     ([(left, 240), (none, 90), (left, 30)], true),
     ([(left, 329), (none, 1), (left, 30)], true),
     ([(none, 300), (up, 30), (left, 30)], true),
+    ([(nowhere, 330), (left, 30)], true),
+    ([(none, 300), (up, 20), (nowhere, 20), (left, 20)], true),
     ([(up, 330), (left, 30)], false),
+    ([(up, 290), (nowhere, 40), (left, 30)], false),
+    ([(none, 300), (left, 30), (nowhere, 30)], false),
     ([(none, 300), (left, 30), (none, 30)], false),
     ([(none, 300), (left, 59), (none, 1)], false),
   )
