@@ -140,6 +140,11 @@ dialog p { color: inherit; }
   .verdict .tally { grid-row: span 2; }
 }
 
+/* On a sideways phone, the pause card is wider, so that it takes fewer lines. */
+@media (max-height: 480px) {
+  dialog.slab:not(.verdict) { width: min(40rem, 100vw - 24px); }
+}
+
 /* The gauges and hints. They let the pointer through, so it can steer from anywhere. */
 
 .hud {

@@ -1,6 +1,7 @@
 import test_tabs { css, open_blank_tab, open_tab, role, wait }
 import ./playing {
-  check_card_fits, gauges, player_place, start_first_night, start_later_night, victim_place,
+  check_card_fits, gauges, player_place, shows_whole_card, start_first_night, start_later_night,
+  victim_place,
 }
 
 with test_tabs
@@ -181,7 +182,12 @@ test "the pause card fits a window of any shape" {
   set_time_limit(120s)
   tab = start_later_night(:first)
   tab.click("Pause")
+  expect tab.has_text(css("dialog"), "Start dashing just before “Scuttle!” for a flying start.")
   check_card_fits(tab)
+  for (width, height) in [(640, 360), (360, 640)] {
+    tab.resize(width, height)
+    expect shows_whole_card(tab)
+  }
 }
 
 test "a victim's face is shown in close-up, for a moment" {

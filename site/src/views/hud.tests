@@ -1,5 +1,7 @@
 import test_tabs { BrowserTab, becomes_true, css, wait }
-import ../playing { check_card_fits, gauges, start_later_night }
+import ../playing {
+  big_words, check_card_fits, follow, gauges, is_inside, start_later_night, tab_with_course,
+}
 
 with test_tabs
 
@@ -54,5 +56,31 @@ test "the hint and the Bloom gauge warn of a doomed trot, until a dash or the co
     expect not is_told_to_dash(tab) and tab.stored(:local, "album") == album
     expect tab.is_visible("You were 2 m from home. Dash when the hint says so.")
     check_card_fits(tab)
+  }
+}
+
+test "the countdown's hint tells of a flying start and how to dash, and it all fits a phone" {
+  set_time_limit(120s)
+  (width, height) = each((360, 700), (667, 375), (844, 390))
+  how = "Hold the mouse button, hold the arrows or drag to dash that way. Let go to trot safely."
+  tab = tab_with_course()
+  tab.set_reduced_motion(true)
+  tab.click(css(".rematch"))
+  tab.resize(width, height)
+  for (steps, words, hint) in [
+    (
+      "2750",
+      "You’re a beetle! 1",
+      "Start dashing just before “Scuttle!” for a flying start. {how}",
+    ),
+    ("+left 250", "Flying start!", "{how}"),
+  ] {
+    follow(tab, steps)
+    expect big_words(tab) == words and tab.texts(css(".hint")) == [hint]
+    (window, hint_box) = (tab.bounding_box(css("main")), tab.bounding_box(css(".hint")))
+    expect is_inside(hint_box, window) and is_inside(tab.bounding_box(css(".headline")), window)
+
+    // The beetle is about halfway down the window.
+    expect hint_box.y > 0.7 * window.height
   }
 }

@@ -14,7 +14,8 @@ pub view PauseCard(...dialog) {
     <p>
       <b>"On the way home, "</b>
       "hold the mouse button, hold the arrows or drag to dash that way. Let go before a hairpin, "
-      "and your beetle trots round it safely. Bellies are ramps."
+      "and your beetle trots round it safely. Bellies are ramps. "
+      "Start dashing just before “Scuttle!” for a flying start."
     </p>
     <p><kbd>"P"</kbd>" or "<kbd>"Esc"</kbd>" pauses, and "<kbd>"R"</kbd>" restarts the {@what}."</p>
     <div class="choices">

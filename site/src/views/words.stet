@@ -48,6 +48,9 @@ pub fn headline(game: Game) -> Text {
   }
 }
 
+const how_to_dash =
+  "Hold the mouse button, hold the arrows or drag to dash that way. Let go to trot safely."
+
 pub fn hint(game: Game) -> Text {
   // An upright beetle is told to dash just when letting go isn't sure to get it home.
   spec says_dash = result == "A trot won’t get you home. Dash!"
@@ -73,8 +76,8 @@ pub fn hint(game: Game) -> Text {
     :racing if must_dash(game) => "A trot won’t get you home. Dash!"
     :racing if (game.race?.player.tumble else 0) > 0 =>
       "Over the edge! Steer along the arrows, or let go for the bends."
-    :hatching | :racing if is_early =>
-      "Hold the mouse button, hold the arrows or drag to dash that way. Let go to trot safely."
+    :hatching => "Start dashing just before “Scuttle!” for a flying start. {how_to_dash}"
+    :racing if is_early => how_to_dash
     else => ""
   }
 }
