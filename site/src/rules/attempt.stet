@@ -2,7 +2,7 @@
 // again.
 import ./beetle { Beetle }
 import ./course { Course, Run, has_true_record }
-import ./game { Game }
+import ./game { Game, is_dash }
 import ./ghost { Ghost }
 import ./happening { Happening }
 import ./night { Night }
@@ -35,12 +35,33 @@ pub type Attempt {
       and (@game.stage is :over(_)
         or identical(@game, replayed(Game(@course.night), @course.way_out)))
   }
+  // A race has a flying start just when the player is dashing in the last of the countdown's 360
+  // ticks, and that dash didn't begin before the last 60.
+  claim if @countdown is some(start) and start.stage_ticks == 0 and start.dash_ticks == 0 {
+    if @game.stage == :hatching {
+      @steering.size == @game.stage_ticks < 360
+        and 0 <= @game.dash_ticks <= @steering.size
+        and has_early_dash(@steering) == (@game.dash_ticks > max(@steering.size - 300, 0))
+    } else {
+      @game.stage is :racing | :over(_)
+        and @steering.size >= 360
+        and @game.has_flying_start
+          == (is_dash(@steering[359]) and not has_early_dash(@steering[..360]))
+    }
+  }
   // Whatever is done with it, a course's record never gets slower.
   claim every method {
     if old @course.record is some(before) {
       @course.record is some(best) and best.time <= before.time
     }
   }
+
+// The player dashed before the countdown's last half second, and hasn't let go since.
+spec fn has_early_dash(steering: [Vector?]) -> Bool {
+  any began in 0..min(300, steering.size) {
+    is_dash(steering[began]) and every later in began..steering.size { steering[later] is not none }
+  }
+}
 
 // A night from its beginning, on which the course called `id` may be laid.
 pub fn Attempt.new(night: Night, id: Str) -> Attempt {
@@ -101,7 +122,10 @@ pub fn Attempt.advance(edit self, wish: Vector?) -> List<Happening> {
 
   // A rematch goes back to the very tick when the beetles were found.
   claim if old @countdown is none and old @game.stage == :seeping and @game.stage == :hatching {
-    @countdown is some(start) and identical(start.value, @game)
+    @countdown is some(start)
+      and identical(start.value, @game)
+      and start.stage_ticks == 0
+      and start.dash_ticks == 0
   }
 
   claim if old @countdown is not none {

@@ -42,6 +42,8 @@ pub type Game {
   claim if @stage is :hatching | :racing | :over(:home(_)) { @race is not none }
   // Nobody has a flying start before the race starts.
   claim if @stage is :opening | :seeping | :hatching { not @has_flying_start }
+  // What's held on the way out counts for nothing in the countdown.
+  claim if @stage is :opening | :seeping { @dash_ticks == 0 }
   // Everyone who faints lies on the trail.
   claim every body in @house.crowd.fallen {
     any point in @trail.points { identical(point, body.belly) }
@@ -89,6 +91,8 @@ spec fn can_reach_beetles(game: Game) -> Bool {
 spec fn to_go(game: Game) -> Int {
   if game.race is some(race) { race.player.to_go } else { 0 }
 }
+
+pub spec fn is_dash(wish: Vector?) -> Bool { wish is some(aim) and (aim.x != 0.0 or aim.y != 0.0) }
 
 // Plays one tick. `wish` is the way that the player is steering, if they are.
 pub fn Game.advance(edit self, wish: Vector?, edit happenings: List<Happening>) {
@@ -153,6 +157,24 @@ pub fn Game.advance(edit self, wish: Vector?, edit happenings: List<Happening>) 
   // tick.
   claim if old @stage == :hatching and not @has_flying_start { identical(@race, old @race) }
   claim if old @stage == :racing { to_go(self) >= to_go(old self) - 10 * hairs_per_cm }
+
+  // In the countdown, a dash lasts until it's let go. One that has lasted for no more than half a
+  // second when the countdown ends is a flying start.
+  claim @dash_ticks
+    == if old @stage != :hatching {
+      old @dash_ticks
+    } else if is_dash(wish) or (wish is not none and old @dash_ticks > 0) {
+      old @dash_ticks + 1
+    } else {
+      0
+    }
+
+  claim @has_flying_start
+    == if old @stage == :hatching and @stage == :racing {
+      is_dash(wish) and @dash_ticks <= 60
+    } else {
+      old @has_flying_start
+    }
 
   // A flying start puts the player at the road's top speed, and changes nothing else in the race.
   claim if @has_flying_start != old @has_flying_start {
@@ -268,12 +290,15 @@ pub fn Game.advance(edit self, wish: Vector?, edit happenings: List<Happening>) 
 fn Game.begin(edit self, stage: Stage) {
   proved require if stage is :hatching | :racing | :over(:home(_)) { @race is not none }
   proved require if stage is :opening | :seeping | :hatching { not @has_flying_start }
+  proved require if stage is :opening | :seeping { @dash_ticks == 0 }
 
   @stage = stage
   @stage_ticks = 0
 }
 
 fn Game.seep(edit self, wish: Vector?, edit happenings: List<Happening>) {
+  proved require @stage == :seeping
+
   @bloom -= 1
   match @outing.advance(edit @trail, edit @house, wish, edit happenings) {
     :found_beetles => @hatch()
@@ -284,6 +309,8 @@ fn Game.seep(edit self, wish: Vector?, edit happenings: List<Happening>) {
 
 // With beetles on the way, a flagging bloom holds on for a little longer than a trot home takes.
 fn Game.hatch(edit self) {
+  proved require @stage == :seeping
+
   race = Race(@trail, @night)
   shortfall = max(race.player.to_go.ceil_div(trot) + leeway_ticks - @bloom, 0)
   @reprieve += shortfall
@@ -294,7 +321,7 @@ fn Game.hatch(edit self) {
 
 // A wish of zero is a hold that points nowhere. It isn't dashing, but it doesn't end a dash.
 fn Game.count_down(edit self, wish: Vector?) {
-  proved require @race is not none
+  proved require @stage == :hatching
 
   is_dashing = wish is some(aim) and aim != Vector {}
   @dash_ticks = if is_dashing or (wish is not none and @dash_ticks > 0) {
