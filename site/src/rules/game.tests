@@ -230,3 +230,15 @@ test "a flying start on night 2 scores only by the time that it saves" {
   expect game.stage == :over(:home(1)) and game.race_time() == time
   expect tally_of(game)?.score() == score
 }
+
+test "a dash that's let go before the start leaves no trace, however it was steered" (
+  night: Night,
+  holds: List<(Vector?, u8)>,
+) {
+  set_time_limit(120s)
+  var game = laid(night, straight).game, idle = copy game
+  for (wish, ticks) in holds { hold(edit game, wish, min(ticks, 359 - game.stage_ticks)) }
+  hold(edit game, none, 360 - game.stage_ticks)
+  hold(edit idle, none, 360)
+  expect game == idle
+}
