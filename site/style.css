@@ -115,6 +115,7 @@ dialog p { color: inherit; }
 .keeping p { margin: 0; }
 .keeping strong { color: #a81d36; }
 .keeping button { flex: none; }
+.keeping button[aria-disabled=true] { opacity: 0.45; box-shadow: none; rotate: none; scale: none; filter: none; cursor: not-allowed; }
 
 /* Where there's room, the verdict stands aside so that the flower can be seen. */
 @media (min-width: 900px) {

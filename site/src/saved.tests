@@ -35,6 +35,7 @@ test "a night's first course is kept at once, and another only when it's chosen"
       dash_home(tab)
     }
 
+    wait(1s)
     tab.tap("Keep this course")
     expect keeping(tab) == "This course couldn’t be saved, and lasts until you leave it. " + offer
     check_card_fits(tab)
@@ -49,6 +50,7 @@ test "a night's first course is kept at once, and another only when it's chosen"
   expect tab.is_visible("The bloom collapsed.") and tab.count(css(".standings")) == 0
   expect keeping(tab) == offer and kept_time(tab) == 2177
   check_card_fits(tab)
+  wait(1s)
   tab.press("shift+tab")
   tab.press("enter")
   expect keeping(tab) == "This course is kept." and kept_time(tab) == 994

@@ -8,6 +8,14 @@ pub view Keeping(course: Course) {
   live is_kept = saved.courses[Int(course.night)]?.is_same_as(course) == true
   live kept_time = saved.courses[Int(course.night)]?.time()
 
+  // The card may appear under a thumb that's still pressing to dash.
+  var is_ready = false
+
+  task get_ready {
+    await sleep(1s)
+    @is_ready = true
+  }
+
   <div class="keeping">
     <p class="aside" role="status">
       if play.is_unsaved and @is_kept {
@@ -21,8 +29,33 @@ pub view Keeping(course: Course) {
         "Keeping this one replaces night {course.night.number()}’s course, and its record of {race_time(time)}."
       }
     </p>
-    if not @is_kept {
-      <button on.click={play.keep_course()}>"Keep this course"</button>
-    }
+    if not @is_kept { <KeepButton is_ready={@is_ready}/> }
   </div>
+}
+
+// A press counts only if it began on the button while that was ready. Until then it can still have
+// the focus and take a tap, so that neither slips to a button that would leave the course.
+view KeepButton(is_ready: Bool) {
+  // A click comes just after its pointer is lifted, and not every browser says which that was.
+  var timely_pointers = Set<Int>()
+  var was_timely = false
+
+  fn press_key(event: KeyEvent) {
+    if event.key is "Enter" | " " and (event.repeat or not is_ready) { event.prevent_default() }
+  }
+
+  fn click(event: PointerEvent) {
+    is_by_pointer = event.click_count > 0
+    if is_ready and (@was_timely or not is_by_pointer) { play.keep_course() }
+  }
+
+  <button
+    aria-disabled={not is_ready}
+    on.pointerdown={if is_ready { @timely_pointers.add(event.id) }}
+    on.pointerup={@was_timely = @timely_pointers.swap_remove(event.id)}
+    on.keydown={press_key(event)}
+    on.click={click(event)}
+  >
+    "Keep this course"
+  </button>
 }

@@ -62,6 +62,7 @@ test "with two tabs open, a time counts only for the course that it was run on" 
   second = small_tab()
   second.click(rematch(:first))
   second.press("p")
+  wait(1s)
   first.click("Keep this course")
   second.press("p")
   await_card(second)
