@@ -1,5 +1,7 @@
 import test_tabs { BrowserTab, css, wait }
-import ./playing { big_words, follow, player_place, start_first_night, tab_with_course }
+import ./playing {
+  await_card, big_words, follow, player_place, standings, start_first_night, tab_with_course,
+}
 
 with test_tabs
 
@@ -190,4 +192,80 @@ test "at 60 frames a second, half a second early counts, and a frame more doesn'
   tab.set_frame_rate(60)
   follow(tab, steps)
   expect big_words(tab) == words
+}
+
+// What a hand does on the canvas. The beetle is between `left` and `right`.
+type Gesture =
+  | drag(finger: Int)
+  | drag_on(finger: Int)
+  | lift(finger: Int)
+  | tap
+  | point(x: F64)
+  | press
+  | release
+
+const left = 20.0
+const right = 690.0
+
+fn make(tab: BrowserTab, gesture: Gesture) {
+  match gesture {
+    :drag(finger) => {
+      tab.finger_down(css("canvas"), 300.0, 300.0 + 30.0 * F64(finger), finger: finger)
+      tab.finger_move(css("canvas"), 200.0, 300.0 + 30.0 * F64(finger), finger: finger)
+    }
+    :drag_on(finger) =>
+      tab.finger_move(css("canvas"), 100.0, 300.0 + 30.0 * F64(finger), finger: finger)
+    :lift(finger) => tab.finger_up(finger: finger)
+    :tap => tab.tap(css("canvas"))
+    :point(x) => tab.point_at(css("canvas"), x, 276.0)
+    :press => tab.pointer_down()
+    :release => tab.pointer_up()
+  }
+}
+
+// Makes each gesture that many milliseconds into a rematch of the straight course. Returns the big
+// words at the start, and the player's line in the standings.
+fn race_with(gestures: [(Int, Gesture)]) -> (Text, Text) {
+  tab = at_countdown()
+  var words = ""
+  for now in 0..5000 by 250 {
+    if now == 3000 { words = big_words(tab) }
+    for (time, gesture) in gestures {
+      if time == now { make(tab, gesture) }
+    }
+
+    wait(250ms)
+  }
+
+  await_card(tab)
+  (words, standings(tab).filter(it => it.starts_with("You ")).join(""))
+}
+
+test "changing fingers is the same dash" {
+  set_time_limit(240s)
+  change = each<List<(Int, Gesture)>>(
+    [(2250, :drag(2)), (2750, :lift(1))],
+    [(2250, :drag(2)), (2750, :lift(1)), (2750, :drag_on(2))],
+    [(3500, :drag(2)), (4000, :lift(1))],
+  )
+
+  expect race_with([(0, Gesture.drag(1))] + change) == ("Scuttle!", "You 9.94 s")
+}
+
+test "a finger that's dragged after the last was lifted is a new dash" {
+  set_time_limit(120s)
+  expect race_with([(0, :drag(1)), (2500, :lift(1)), (2750, :drag(2))])
+    == ("Flying start!", "You 9.75 s")
+}
+
+test "the mouse and a finger don't cancel each other's dash" {
+  set_time_limit(240s)
+  gestures = each<List<(Int, Gesture)>>(
+    [(0, :drag(1)), (4000, :point(right))],
+    [(0, :drag(1)), (4000, :point(right)), (4000, :press), (4500, :release)],
+    [(0, :drag(1)), (2750, :point(right)), (2750, :drag_on(1))],
+    [(0, :point(left)), (0, :press), (4000, :tap)],
+  )
+
+  expect race_with(gestures) == ("Scuttle!", "You 9.94 s")
 }
