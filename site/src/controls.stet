@@ -1,17 +1,11 @@
-// The keys, the mouse and the finger, boiled down to one direction.
+// The keys, the mouse and the fingers, boiled down to one direction.
+import ./pointers { Device, Pointers }
 import ./rules/vector { Vector, xy }
 
-// A finger works like a joystick, whose middle trails this many pixels behind it.
-const stick_reach = 44.0
 const dead_zone = 6.0
 
-type Pointer =
-  | away
-  | mouse(pixel: Vector, is_down: Bool)
-  | finger(id: Int, pixel: Vector, anchor: Vector)
-
 var held_keys = Set<Text>()
-var pointer = Pointer.away
+var pointing = Pointers()
 
 // Since the countdown's last tick, something has been pressed while nothing else was held.
 var is_fresh_press = false
@@ -29,7 +23,7 @@ pub fn is_steering_key(event: KeyEvent) -> Bool {
 }
 
 fn is_holding() -> Bool {
-  not @held_keys.is_empty() or @pointer is :mouse(_, true) | :finger(_, _, _)
+  not @held_keys.is_empty() or @pointing.is_any_down()
 }
 
 // Keys are followed on every screen, so that one can be held ready before play goes on.
@@ -39,44 +33,28 @@ pub fn press_key(event: KeyEvent) {
   @held_keys.add(event.code)
 
   // Otherwise a mouse that's lying idle would take over between key presses.
-  if @pointer is :mouse(_, false) { @pointer = :away }
+  @pointing.forget_idle_mouse()
 }
 
 pub fn lift_key(event: KeyEvent) { @held_keys.swap_remove(event.code) }
 
+fn device_of(event: PointerEvent) -> Device { if event.touch { :finger } else { :mouse } }
+
 pub fn press_pointer(event: PointerEvent) {
   if not is_holding() { @is_fresh_press = true }
-  pixel = xy(event.x, event.y)
-  if not event.touch {
-    @pointer = :mouse(pixel, true)
-  } else if @pointer is not :finger(_, _, _) {
-    @pointer = :finger(event.id, pixel, pixel)
-  }
+  @pointing.press(event.id, device_of(event), xy(event.x, event.y))
 }
 
 pub fn move_pointer(event: PointerEvent) {
-  pixel = xy(event.x, event.y)
-  if not event.touch {
-    @pointer = :mouse(pixel, @pointer is :mouse(_, true))
-  } else if @pointer is :finger(id, _, anchor) and id == event.id {
-    lag = min(anchor.distance_to(pixel), stick_reach)
-    @pointer = :finger(id, pixel, pixel + (anchor - pixel).unit() * lag)
-  } else {
-    // A finger that was already down takes over if there's no other.
-    press_pointer(event)
-  }
+  was_holding = is_holding()
+  @pointing.move(event.id, device_of(event), xy(event.x, event.y))
+  if is_holding() and not was_holding { @is_fresh_press = true }
 }
 
-pub fn lift_pointer(event: PointerEvent) {
-  match @pointer {
-    :mouse(pixel, _) => @pointer = :mouse(pixel, false)
-    :finger(id, _, _) => if id == event.id { @pointer = :away }
-    :away => {}
-  }
-}
+pub fn lift_pointer(event: PointerEvent) { @pointing.lift(event.id) }
 
 pub fn forget_keys() { @held_keys = Set<Text>() }
-pub fn forget_pointer() { @pointer = :away }
+pub fn forget_pointers() { @pointing = Pointers() }
 
 // The way that the player is steering, from their place on the screen. The stink follows a mouse
 // wherever it is, but a beetle `needs_press`, since letting go is its brake.
@@ -85,12 +63,7 @@ pub fn wish(player: Vector, needs_press: Bool) -> Vector? {
   for code in @held_keys { keyed += direction_of(code) else Vector {} }
   if keyed != Vector {} { return keyed }
 
-  pointed = match @pointer {
-    :mouse(pixel, is_down) if is_down or not needs_press => pixel - player
-    :finger(_, pixel, anchor) => pixel - anchor
-    else => Vector {}
-  }
-
+  pointed = @pointing.aim(player, needs_press)
   if pointed.length() > dead_zone { pointed } else { none }
 }
 

@@ -79,13 +79,13 @@ fn start(take fresh: Attempt) {
   @is_unsaved = false
   @camera = camera_for(@attempt.game)
   @recents = []
-  controls.forget_pointer()
+  controls.forget_pointers()
   enter_stage()
 }
 
 // The canvas may never hear of a button or a finger that's lifted while a card covers it.
 pub fn pause() {
-  controls.forget_pointer()
+  controls.forget_pointers()
   if @is_steerable { @mode = :paused }
 }
 
