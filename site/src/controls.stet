@@ -22,9 +22,7 @@ pub fn is_steering_key(event: KeyEvent) -> Bool {
   direction_of(event.code) is not none and not (event.ctrl or event.meta or event.alt)
 }
 
-fn is_holding() -> Bool {
-  not @held_keys.is_empty() or @pointing.is_any_down()
-}
+fn is_holding() -> Bool { not @held_keys.is_empty() or @pointing.is_any_down() }
 
 // Keys are followed on every screen, so that one can be held ready before play goes on.
 pub fn press_key(event: KeyEvent) {
@@ -38,7 +36,9 @@ pub fn press_key(event: KeyEvent) {
 
 pub fn lift_key(event: KeyEvent) { @held_keys.swap_remove(event.code) }
 
-fn device_of(event: PointerEvent) -> Device { if event.touch { :finger } else { :mouse } }
+fn device_of(event: PointerEvent) -> Device {
+  if event.touch { :finger } else { :mouse }
+}
 
 pub fn press_pointer(event: PointerEvent) {
   if not is_holding() { @is_fresh_press = true }

@@ -269,3 +269,30 @@ test "the mouse and a finger don't cancel each other's dash" {
 
   expect race_with(gestures) == ("Scuttle!", "You 9.94 s")
 }
+
+test "wherever a finger is lifted, it doesn't block the next press" {
+  set_time_limit(240s)
+  (goes_down_on, is_lifted_in_pause) = (each("canvas", "dialog h2"), each(false, true))
+  tab = at_countdown()
+  if goes_down_on != "canvas" { tab.press("p") }
+  tab.finger_down(css(goes_down_on), 10.0, 10.0)
+  if goes_down_on == "canvas" { tab.press("p") }
+  tab.press("p")
+  tab.finger_move(css("canvas"), 600.0, 34.0)
+  if is_lifted_in_pause {
+    tab.press("p")
+    tab.finger_move(css("dialog"), -20.0, 50.0)
+    tab.finger_move(css("dialog"), 50.0, 50.0)
+    tab.finger_up()
+    tab.press("p")
+  } else {
+    tab.finger_move("Mute", 20.0, 20.0)
+    tab.finger_up()
+  }
+
+  wait(2750ms)
+  make(tab, :point(left))
+  make(tab, :press)
+  wait(250ms)
+  expect big_words(tab) == "Flying start!"
+}

@@ -7,54 +7,80 @@ const stick_reach = 44.0
 // A pen counts as a mouse.
 pub type Device = mouse | finger
 
-type Pointer =
-  | away
-  | mouse(pixel: Vector, is_down: Bool)
-  | finger(id: Int, pixel: Vector, anchor: Vector)
+// A finger or a mouse button that's down. Only a finger has an anchor, which is its stick's middle.
+data Press { id: Int, pixel: Vector, anchor: Vector? }
 
-pub type Pointers { pointer: Pointer = :away }
+// The oldest press comes first.
+pub type Pointers { presses: List<Press> = [], idle_mouse: Vector? = none }
+  // A mouse with no button down is never waiting to take over from a press.
+  claim @presses.is_empty() or @idle_mouse is none
 
 pub fn Pointers.new() -> Pointers { Pointers {} }
 
-pub fn Pointers.is_any_down(self) -> Bool { @pointer is :mouse(_, true) | :finger(_, _, _) }
+pub fn Pointers.is_any_down(self) -> Bool {
+  claim result == (@presses.size > 0)
+
+  not @presses.is_empty()
+}
 
 pub fn Pointers.press(edit self, id: Int, device: Device, pixel: Vector) {
-  if device == :mouse {
-    @pointer = :mouse(pixel, true)
-  } else if @pointer is not :finger(_, _, _) {
-    @pointer = :finger(id, pixel, pixel)
-  }
+  // A new press goes behind all the others, and disturbs none of them.
+  claim @presses.last()?.id == id
+  claim identical(@presses[..@presses.size - 1], (old @presses).filter(it => it.id != id)[..])
+
+  @lift(id)
+  @idle_mouse = none
+  @presses.push(Press { id, pixel, anchor: if device == :finger { pixel } else { none } })
 }
 
 pub fn Pointers.move(edit self, id: Int, device: Device, pixel: Vector) {
-  if device == :mouse {
-    @pointer = :mouse(pixel, @pointer is :mouse(_, true))
-  } else if @pointer is :finger(steering, _, anchor) and steering == id {
-    lag = min(anchor.distance_to(pixel), stick_reach)
-    @pointer = :finger(id, pixel, pixel + (anchor - pixel).unit() * lag)
-  } else {
-    // A finger that was already down takes over if there's no other.
+  // A move lets go of nothing, keeps the order, and changes no other pointer's press.
+  claim @presses.size >= old @presses.size
+  claim every i, before in old @presses {
+    @presses[i].id == before.id and (before.id == id or identical(@presses[i], before))
+  }
+
+  // Moving a mouse never presses it.
+  claim if device == :mouse { @presses.size == old @presses.size }
+
+  if @presses.find_where(it => it.id == id) is some(at) {
+    @presses[at].drag_to(pixel)
+  } else if device == :finger {
+    // It was already down when play began, or when a pause let go of it.
     @press(id, device, pixel)
+  } else if @presses.is_empty() {
+    @idle_mouse = pixel
   }
 }
 
+fn Press.drag_to(edit self, pixel: Vector) {
+  @pixel = pixel
+  anchor = @anchor else return
+  @anchor = pixel + (anchor - pixel).unit() * min(anchor.distance_to(pixel), stick_reach)
+}
+
+fn Press.aim(self, player: Vector) -> Vector { @pixel - (@anchor else player) }
+
 pub fn Pointers.lift(edit self, id: Int) {
-  match @pointer {
-    :mouse(pixel, _) => @pointer = :mouse(pixel, false)
-    :finger(steering, _, _) => if steering == id { @pointer = :away }
-    :away => {}
-  }
+  // Just that one is let go, and the others keep their order and the way that they point.
+  claim identical(@presses, (old @presses).filter(it => it.id != id))
+
+  lifted = @presses.first_where(it => it.id == id) else return
+  @presses.retain(it => it.id != id)
+  if @presses.is_empty() and lifted.anchor is none { @idle_mouse = lifted.pixel }
 }
 
 pub fn Pointers.forget_idle_mouse(edit self) {
-  if @pointer is :mouse(_, false) { @pointer = :away }
+  claim identical(@presses, old @presses)
+
+  @idle_mouse = none
 }
 
 // The way that they point, from the player's place on the screen. It's zero if none of them steers.
 pub fn Pointers.aim(self, player: Vector, needs_press: Bool) -> Vector {
-  match @pointer {
-    :mouse(pixel, is_down) if is_down or not needs_press => pixel - player
-    :finger(_, pixel, anchor) => pixel - anchor
-    else => Vector {}
-  }
+  // While anything is down, nothing but the oldest press has a say.
+  claim if not @presses.is_empty() { identical(result, @presses[0].aim(player)) }
+
+  if @presses.first() is some(oldest) { return oldest.aim(player) }
+  if @idle_mouse is some(pixel) and not needs_press { pixel - player } else { Vector {} }
 }
