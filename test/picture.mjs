@@ -20,8 +20,8 @@ function watchCanvases() {
   }
 
   window.lostPens = () => [...pens].filter(pen => pen.isContextLost())
-  window.lose = () => {
-    for (const pen of [...pens]) {
+  window.lose = sparesScreen => {
+    for (const pen of [...pens].filter(pen => !(sparesScreen && pen.canvas.isConnected))) {
       pen.isContextLost = () => true
       pen.canvas.dispatchEvent(new Event("contextlost"))
     }
@@ -49,26 +49,58 @@ function watchCanvases() {
   }
 }
 
-await inChromium(isReal ? gpuFlags : [], async ({ send, openTab }) => {
-  const tab = await openTab(watchCanvases)
+// How to get to each screen from the one before.
+const tour = {
+  "the title": () => play(1),
+  "the countdown": async () => { await click("Rematch"); await play(1) },
+  "the race": () => play(4),
+  "the pause card": async () => { await play(1); await press("p") },
+  "the race, carried on": async () => { await click("Carry on"); await play(1) },
+  "the countdown, after R": async () => { await press("r"); await play(1) },
+  "the end card": () => play(26),
+  "the way out": async () => { await click("Lay a new course"); await play(6) },
+  "the title again": async () => { await press("p"); await click("All nights") },
+}
 
-  async function restartGraphics() {
+await inChromium(isReal ? gpuFlags : [], async ({ send, openTab }) => {
+  // Returns the picture and the words on each screen, after `disturb` has had its turn there.
+  async function takeTour(disturb) {
+    const tab = await openTab(watchCanvases), sights = {}
+    const features = [{ name: "prefers-reduced-motion", value: "reduce" }]
+    await tab.send("Emulation.setEmulatedMedia", { features })
+    for (const [screen, steps] of Object.entries(tour)) {
+      await tab.run(steps)
+      await disturb(tab, screen)
+      sights[screen] = await tab.run(async () => [await picture(), textOf("main")])
+    }
+
+    return sights
+  }
+
+  // The screen is gone for a second's frames.
+  async function restartGraphics(tab) {
     await (isReal ? send("Browser.crashGpuProcess") : tab.run(() => lose()))
     while (await tab.run(() => lostPens().length) === 0) await sleep(10)
-    if (!isReal) await tab.run(() => restore())
+    if (!isReal) await tab.run(async () => { await play(1); restore() })
     while (await tab.run(() => lostPens().length) > 0) await sleep(10)
   }
 
-  async function checkRestart(screen) {
-    const before = await tab.run(() => picture())
-    await restartGraphics()
-    const after = await tab.run(() => picture())
-    const changed = before.filter((level, i) => level !== after[i]).length
-    assert.equal(changed, 0, `the picture isn't as it was: ${screen}`)
+  // Chromium gives up on a GPU after three crashes, and then shades everything a little differently.
+  const disturbances = isReal ? {
+    "a restart": (tab, screen) => ["the race", "the pause card"].includes(screen) && restartGraphics(tab),
+  } : {
+    "a restart": restartGraphics,
+    "a restart that spares the screen": tab => tab.run(() => { lose(true); restore() }),
   }
 
-  await tab.run(async () => { await click("Rematch"); await play(6); await press("p") })
-  await checkRestart("behind the pause card")
-  await tab.run(async () => { await click("Carry on"); await play(21) })
-  assert.equal(await tab.run(() => textOf(".standings .you")), "You21.77 s")
+  const usual = await takeTour(() => {})
+  assert.match(usual["the end card"][1], /You21\.77 s/)
+  assert.ok(new Set(usual["the race"][0]).size > 100, "the usual picture is blank")
+  for (const [name, disturb] of Object.entries(disturbances)) {
+    for (const [screen, [picture, words]] of Object.entries(await takeTour(disturb))) {
+      const changed = picture.filter((level, i) => level !== usual[screen][0][i]).length
+      assert.equal(changed, 0, `after ${name}, the picture of ${screen} isn't the usual one`)
+      assert.equal(words, usual[screen][1], `after ${name}, ${screen} isn't where it was`)
+    }
+  }
 })
