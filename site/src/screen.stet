@@ -29,10 +29,15 @@ fn run_frames(canvas: HTMLCanvasElement) {
   var last_frame = await Window.next_frame()
   loop {
     now = await Window.next_frame()
+    seconds = (now - last_frame).clamp(0.0, longest_frame_ms) / 1000.0
+    last_frame = now
+
+    // The game waits while the browser's graphics restart. Not every browser can tell.
+    if pen.is_context_lost() catch _ { false } { continue }
     (width, height) = Window.size()
     size = xy(F64(max(width, 1)), F64(max(height, 1)))
     fit(canvas, size)
-    play.run_frame((now - last_frame).clamp(0.0, longest_frame_ms) / 1000.0, size)
+    play.run_frame(seconds, size)
     ghost = play.attempt.ghost?.beetle()
     draw_scene(
       pen,
@@ -42,7 +47,6 @@ fn run_frames(canvas: HTMLCanvasElement) {
       play.recents,
       wobble_time(now),
     )
-    last_frame = now
   }
 }
 

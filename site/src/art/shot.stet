@@ -75,6 +75,9 @@ fn sprite_of(name: Str, version: Int, mold: Mold, sculpt: fn(edit Clay)) -> HTML
   var clay = Clay { pen, pixels: mold.pixels, luck: random.new(version + 3 * name.size) }
   sculpt(edit clay)
   @cupboard[label] = sprite
+
+  // When the browser's graphics restart, a canvas comes back blank, so it has to be modelled again.
+  sprite.on_contextlost(_ => @cupboard.swap_remove(label), once: true)
   sprite
 }
 
