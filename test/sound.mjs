@@ -5,18 +5,37 @@ import { inChromium } from "./chromium.mjs"
 
 // This runs in the page.
 function record() {
+  if (window !== top) return
+  localStorage.removeItem("muted")
   const rate = 8192, quarter = rate / 4, most = 1200
   const audio = new OfflineAudioContext(1, most * quarter, rate)
   window.AudioContext = function () { return audio }
   let quarters = 0, rendering
 
-  // Lets a quarter of a second go by, which ends with a frame.
-  window.pass = async () => {
+  // Nobody looks at the picture, and it's most of the work.
+  CanvasRenderingContext2D.prototype.drawImage = () => {}
+
+  // Lets a quarter of a second go by, which ends with `lastly` and a frame.
+  window.pass = async lastly => {
     const reached = audio.suspend(++quarters / 4)
     if (rendering) audio.resume()
     else rendering = audio.startRendering()
     await reached
+    await lastly?.()
     await frame(250)
+  }
+
+  window.use = name => name.length === 1 ? press(name) : click(name)
+  window.isMuted = () => document.querySelector("[aria-label=Mute]").ariaPressed === "true"
+
+  // A frame's storage is the page's, and the page hears of its writes as of another tab's.
+  window.muteElsewhere = async () => {
+    const other = document.body.appendChild(document.createElement("iframe"))
+    const heard = new Promise(done => addEventListener("storage", done, { once: true }))
+    other.contentWindow.localStorage.muted = !isMuted()
+    await heard
+    other.remove()
+    await settle()
   }
 
   // Ends the recording, and gives the loudest moment of each quarter of a second.
@@ -39,7 +58,7 @@ await inChromium([], async ({ openTab }) => {
       await click("Rematch")
       for (let now = 0; now < seconds; now += 0.25) {
         for (const [time, name] of clicks) {
-          if (time === now) await (name.length === 1 ? press(name) : click(name))
+          if (time === now) await use(name)
         }
 
         await pass()
@@ -48,7 +67,6 @@ await inChromium([], async ({ openTab }) => {
       return peaks()
     }, seconds, clicks)
 
-    await tab.run(() => localStorage.clear())
     return peaks.flatMap((peak, i) => isHeard(peak) ? [i / 4] : [])
   }
 
@@ -59,4 +77,61 @@ await inChromium([], async ({ openTab }) => {
   assert.deepEqual(await timesHeard(7, [[0.5, "p"], [4.5, "Carry on"]]), [0, 5, 6])
   assert.deepEqual(await timesHeard(3.5, [[0.5, "r"]]), [0, 0.5, 1.5, 2.5])
   assert.deepEqual(await timesHeard(5, [[0.5, "p"], [0.5, "All nights"]]), [0])
+
+  // However a countdown is interrupted, each number that appears unmuted has one beep, and nothing
+  // else is heard. A step is only taken while no beep is sounding.
+  const countdowns = await openTab(record)
+  const [due, loudness] = await countdowns.run(async () => {
+    const due = []
+    let seed = 1, shown = "", quartersLeft = 0
+    while (due.length < 300) {
+      seed = seed * 48271 % 2147483647
+      const steps = textOf(".title") ? ["Rematch", "Mute"]
+        : textOf("dialog") ? ["Carry on", "Restart", "All nights"] : ["p", "r", "Mute"]
+      const drawn = textOf(".headline") === shown ? steps[seed % 10] : undefined
+
+      // The race never begins, since it has other sounds.
+      const step = quartersLeft === 1 ? "r" : drawn
+      if (step) await use(step)
+      if (["Rematch", "Restart", "r"].includes(step)) [shown, quartersLeft] = ["", 12]
+      due.push(![shown, ""].includes(textOf(".headline")) && !isMuted())
+      shown = textOf(".headline")
+      await pass()
+      if (shown && !textOf("dialog")) quartersLeft -= 1
+    }
+
+    return [due, await peaks()]
+  })
+
+  const oneBeep = loudness[due.indexOf(true)]
+  assert.ok(isHeard(oneBeep) && due.filter(Boolean).length > 30, "too few beeps were tried")
+  assert.deepEqual(loudness.map(peak => Math.round(peak / oneBeep)), due.map(Number),
+    "the beeps don't follow the numbers")
+
+  // The game is muted for every other quarter of a second, through a way out and a whole race. So
+  // in one of these runs, each sound is muted a quarter of a second after it has begun.
+  for (const isElsewhere of [false, true]) {
+    const tab = await openTab(record)
+    const [muted, loudness] = await tab.run(async isElsewhere => {
+      const muted = []
+      async function flicker(seconds) {
+        for (let i = 0; i < seconds * 4; i++) {
+          muted.push(isMuted())
+          await pass(isElsewhere ? muteElsewhere : () => click("Mute"))
+        }
+      }
+
+      if (isElsewhere) await click("Mute")
+      await click("Start night 1")
+      await flicker(7)
+      for (const step of ["p", "All nights", "Rematch"]) await use(step)
+      await flicker(27)
+      return [muted, await peaks()]
+    }, isElsewhere)
+
+    assert.equal(muted.filter(Boolean).length, muted.length / 2)
+    assert.ok(loudness.some(isHeard), "nothing was heard at all")
+    const noisy = loudness.flatMap((peak, i) => muted[i] && peak > 0 ? [i / 4] : [])
+    assert.deepEqual(noisy, [], `a muted game made a sound at ${noisy.join(", ")} s`)
+  }
 })
