@@ -126,7 +126,12 @@ pub fn run_frame(seconds: F64, window: Vector) {
 
     happenings.append(@attempt.advance(tick_wish))
     @seconds_owed -= tick_seconds
-    if @attempt.game.stage_ticks == 0 { enter_stage() }
+    ticks = @attempt.game.stage_ticks
+    if ticks == 0 {
+      enter_stage()
+    } else if @attempt.game.stage == :hatching and ticks % ticks_per_second == 0 {
+      sound.play_beep()
+    }
   }
 
   @camera.follow(@attempt.game, seconds)

@@ -7,6 +7,29 @@ import ./saved
 // A browser allows sound only after a click or a key press, so this is made for the first note.
 var audio: AudioContext? = none
 
+// Every note goes through this, so unplugging it silences those that have begun or are yet to.
+var speaker: GainNode? = none
+
+// Another tab can mute the game too.
+task unplug_speaker {
+  run while saved.is_muted
+
+  if @speaker is some(plugged) { plugged.disconnect() }
+  @speaker = none
+}
+
+// There's nowhere for a note to go while the game is muted.
+fn plugged_speaker() -> GainNode? {
+  if saved.is_muted { return none }
+  if @speaker is not none { return @speaker }
+  if @audio is none and window.supports("AudioContext") { @audio = AudioContext() }
+  context = try @audio
+  fresh = GainNode(context)
+  fresh.connect(context.destination)
+  @speaker = fresh
+  fresh
+}
+
 // The tuba's part, in semitones above its lowest note.
 const bass_line = [0, 7, 3, 7, 0, 7, 3, 6, 5, 8, 3, 7, 2, 5, 7, -1]
 
@@ -20,9 +43,8 @@ fn slide(
   volume: F64 = 0.14,
   delay: F64 = 0.0,
 ) {
-  if saved.is_muted { return }
-  if @audio is none and window.supports("AudioContext") { @audio = AudioContext() }
-  context = @audio else return
+  output = plugged_speaker() else return
+  context = output.context
   start = context.current_time + delay
   tone = OscillatorNode(context, type: shape)
   tone.frequency.set_value_at_time(from, start)
@@ -34,7 +56,7 @@ fn slide(
   swell.gain.linear_ramp_to_value_at_time(0.0, start + seconds)
   tone.connect(muffle)
   muffle.connect(swell)
-  swell.connect(context.destination)
+  swell.connect(output)
   tone.start(start)
   tone.stop(start + seconds)
 }
@@ -71,11 +93,14 @@ pub fn play_happening(happening: Happening) {
   }
 }
 
+// For one number of the countdown.
+pub fn play_beep() { slide(:triangle, 392.0, 392.0, 0.2) }
+
 pub fn play_stage(game: Game) {
   match game.stage {
     :opening => slide(:triangle, 70.0, 260.0, 1.7)
     :seeping => slide(:sawtooth, 120.0, 42.0, 0.8, volume: 0.24)
-    :hatching => for count in 0..3 { slide(:triangle, 392.0, 392.0, 0.2, delay: F64(count)) }
+    :hatching => play_beep()
     :racing if game.has_flying_start => {
       slide(:sawtooth, 196.0, 1568.0, 0.35, volume: 0.1)
       slide(:triangle, 1568.0, 1568.0, 0.3, delay: 0.3)
