@@ -296,3 +296,41 @@ test "wherever a finger is lifted, it doesn't block the next press" {
   wait(250ms)
   expect big_words(tab) == "Flying start!"
 }
+
+test "after a tap, the mouse button is still heard to lift over a button" {
+  set_time_limit(120s)
+  tab = at_countdown()
+  for gesture in [Gesture.point(left), :press, :tap] { make(tab, gesture) }
+  tab.point_at(css("canvas"), 666.0, 34.0)
+  tab.pointer_up()
+  wait(2750ms)
+  make(tab, :drag(1))
+  wait(250ms)
+  expect big_words(tab) == "Flying start!"
+}
+
+// Whether the stink is going up the screen, once it has had time to turn.
+fn is_going_up(tab: BrowserTab) -> Bool {
+  wait(750ms)
+  before = player_place(tab).y
+  wait(250ms)
+  player_place(tab).y < before - 10.0
+}
+
+test "on the way out, keys come first, and then the oldest press" {
+  set_time_limit(120s)
+  tab = start_first_night()
+  tab.resize(700, 500)
+  wait(3s)
+  tab.finger_down(css("canvas"), 300.0, 300.0)
+  tab.finger_move(css("canvas"), 400.0, 400.0)
+  tab.point_at(css("canvas"), 600.0, 90.0)
+  tab.pointer_down()
+  expect not is_going_up(tab)
+  tab.key_down("up")
+  expect is_going_up(tab)
+  tab.key_up("up")
+  expect not is_going_up(tab)
+  tab.finger_up()
+  expect is_going_up(tab)
+}
