@@ -107,9 +107,10 @@ export const sleep = ms => new Promise(done => setTimeout(done, ms))
 export async function inChromium(flags, steps) {
   const server = await serve(process.env.SITE)
   const profile = mkdtempSync(join(tmpdir(), "stink-"))
+  const basics = ["--headless", "--no-sandbox", "--remote-debugging-pipe"]
   const chromium = spawn(
     process.env.CHROME_PATH ?? "chromium",
-    ["--headless", "--no-sandbox", "--remote-debugging-pipe", `--user-data-dir=${profile}`, ...flags],
+    [...basics, `--user-data-dir=${profile}`, ...flags],
     { stdio: ["ignore", "ignore", "ignore", "pipe", "pipe"], timeout: 300_000 },
   )
 

@@ -1,6 +1,6 @@
 #!/usr/bin/env node
-// The picture comes back after the browser's graphics restart. With --real-gpu, Chromium's GPU process
-// is really restarted, which is slow. Otherwise this does to each canvas what a restart does.
+// The picture comes back after the browser's graphics restart. This does to each canvas what a
+// restart does. With --real-gpu it really restarts Chromium's GPU process, which is slow.
 import assert from "node:assert/strict"
 import { inChromium, sleep } from "./chromium.mjs"
 
@@ -77,7 +77,7 @@ await inChromium(isReal ? gpuFlags : [], async ({ send, openTab }) => {
     return sights
   }
 
-  // The screen is gone for a second's frames.
+  // A pretended restart lasts for a second's frames.
   async function restartGraphics(tab) {
     await (isReal ? send("Browser.crashGpuProcess") : tab.run(() => lose()))
     while (await tab.run(() => lostPens().length) === 0) await sleep(10)
@@ -85,9 +85,10 @@ await inChromium(isReal ? gpuFlags : [], async ({ send, openTab }) => {
     while (await tab.run(() => lostPens().length) > 0) await sleep(10)
   }
 
-  // Chromium gives up on a GPU after three crashes, and then shades everything a little differently.
+  // After three crashes Chromium gives up on a GPU, and then shades things a little differently.
+  const crashesOn = ["the race", "the pause card"]
   const disturbances = isReal ? {
-    "a restart": (tab, screen) => ["the race", "the pause card"].includes(screen) && restartGraphics(tab),
+    "a restart": (tab, screen) => crashesOn.includes(screen) && restartGraphics(tab),
   } : {
     "a restart": restartGraphics,
     "a restart that spares the screen": tab => tab.run(() => { lose(true); restore() }),
