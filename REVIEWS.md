@@ -1,5 +1,8 @@
 # Reviews
 
+The bugs below have since been fixed, and the owner has settled the questions. README.md says what
+holds today.
+
 ## 2027-01-08, of 4205607
 
 Two small bugs. I found no panic, no lost save, and no wrong score or time.
