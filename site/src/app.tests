@@ -1,6 +1,6 @@
 import test_tabs { css, open_blank_tab, open_tab, role, wait }
 import ./playing {
-  check_card_fits, gauges, player_place, shows_whole_card, start_first_night, start_later_night,
+  check_card_fits, gauges, large_window, open_title, player_place, shows_whole_card, start_night,
   victim_place,
 }
 
@@ -8,7 +8,7 @@ with test_tabs
 
 test "a red carpet runs across the floor" {
   set_time_limit(120s)
-  tab = start_first_night()
+  tab = start_night(:first, window: large_window)
   wait(300ms)
   color = tab.color_at(css("canvas"), 940.0, 715.0)
   expect color.r > color.g + 60 and color.r > color.b + 40
@@ -16,7 +16,7 @@ test "a red carpet runs across the floor" {
 
 test "the flower begins as a green bud" {
   set_time_limit(120s)
-  tab = start_first_night()
+  tab = start_night(:first, window: large_window)
   wait(300ms)
   color = tab.color_at(css("canvas"), 520.0, 590.0)
   expect color.g > color.r + 15 and color.g > color.b + 15
@@ -24,7 +24,7 @@ test "the flower begins as a green bud" {
 
 test "the flower opens, and the stink comes out" {
   set_time_limit(120s)
-  tab = start_first_night()
+  tab = start_night(:first, window: large_window)
   wait(5s)
   color = tab.color_at(css("canvas"), 350.0, 480.0)
   expect color.g > 180 and color.b < 120
@@ -32,7 +32,7 @@ test "the flower opens, and the stink comes out" {
 
 test "the first nose shows on the gauges and on the map" {
   set_time_limit(120s)
-  tab = start_first_night()
+  tab = start_night(:first)
   expect gauges(tab) == ["55 s", "96 cm", "0 goal 10"]
   expect tab.count(css(".standing")) == 18
   wait(6500ms)
@@ -46,7 +46,7 @@ test "the first nose shows on the gauges and on the map" {
 
 test "Lady Ptarmigan's purple coat is painted on the road, where she fell" {
   set_time_limit(120s)
-  tab = start_first_night()
+  tab = start_night(:first, window: large_window)
   wait(7s)
 
   // The middle of the window is about 130 cm ahead of the stink, and a centimeter is 0.9 pixels.
@@ -67,7 +67,7 @@ test "only the first night is open to a newcomer, or if the saved album is damag
 
 test "a pause stops the clock, and forgets a key that's let go meanwhile" {
   set_time_limit(120s)
-  tab = start_first_night()
+  tab = start_night(:first)
   tab.key_down("up")
   tab.press("escape")
   tab.key_up("up")
@@ -83,7 +83,7 @@ test "a pause stops the clock, and forgets a key that's let go meanwhile" {
 
 test "holding Escape pauses the night, and leaves it paused" {
   set_time_limit(120s)
-  tab = start_first_night()
+  tab = start_night(:first)
   tab.key_down("escape")
   tab.key_repeat("escape")
   expect tab.is_visible(role(:dialog, "Paused"))
@@ -91,7 +91,7 @@ test "holding Escape pauses the night, and leaves it paused" {
 
 test "on the pause card, a new press of P carries on, and R starts the night afresh" {
   set_time_limit(120s)
-  tab = start_later_night(:second)
+  tab = start_night(:second)
   wait(3500ms)
   tab.key_down("p")
   paused_at = player_place(tab)
@@ -112,7 +112,7 @@ test "on the pause card, a new press of P carries on, and R starts the night afr
 test "every shortcut works in play and on the pause card, wherever the card has the focus" {
   set_time_limit(120s)
   (command, clicks) = (each(commands), each(0..=2))
-  tab = start_later_night(:first)
+  tab = start_night(:first)
   wait(3500ms)
   if clicks >= 1 { tab.click("Pause") }
   if clicks >= 2 { tab.click(css("dialog h2")) }
@@ -126,7 +126,7 @@ test "every shortcut works in play and on the pause card, wherever the card has 
 test "a shortcut acts once, however long it's held, in play or on the pause card" {
   set_time_limit(120s)
   (key, starts_paused) = (each(commands.map(it => it.keys)), each(false, true))
-  tab = start_later_night(:first)
+  tab = start_night(:first)
   if starts_paused { tab.click("Pause") }
   tab.key_down(key)
   wait(3500ms)
@@ -137,7 +137,7 @@ test "a shortcut acts once, however long it's held, in play or on the pause card
 
 test "leaving the tab pauses the night" {
   set_time_limit(120s)
-  tab = start_first_night()
+  tab = start_night(:first)
   tab.hide()
   tab.show()
   expect tab.is_visible(role(:dialog, "Paused"))
@@ -147,7 +147,7 @@ test "leaving the tab pauses the night" {
 
 test "a restart gives a fresh lump and stands everyone up" {
   set_time_limit(120s)
-  tab = start_first_night()
+  tab = start_night(:first)
   wait(6s)
   expect tab.count(css(".fallen")) == 1
   tab.press("r")
@@ -156,7 +156,7 @@ test "a restart gives a fresh lump and stands everyone up" {
 
 test "a restart stays on a later night, and an earlier one can be chosen again" {
   set_time_limit(120s)
-  tab = start_later_night(:third)
+  tab = start_night(:third)
   tab.press("r")
   expect tab.is_visible("Night 3: Some Fresh Air") and tab.count(css(".standing")) == 30
   tab.press("p")
@@ -180,7 +180,7 @@ test "it fits a phone" {
 
 test "the pause card fits a window of any shape" {
   set_time_limit(120s)
-  tab = start_later_night(:first)
+  tab = start_night(:first)
   tab.click("Pause")
   expect tab.has_text(css("dialog"), "Start dashing just before “Scuttle!” for a flying start.")
   check_card_fits(tab)
@@ -192,7 +192,7 @@ test "the pause card fits a window of any shape" {
 
 test "a victim's face is shown in close-up, for a moment" {
   set_time_limit(120s)
-  tab = start_first_night()
+  tab = start_night(:first, window: large_window)
   wait(5750ms)
   locket = tab.color_at(css("canvas"), 115.0, 150.0)
   expect locket.g > locket.r + 30
@@ -211,8 +211,6 @@ test "muting lasts until the next visit" {
 
 test "pressing things at random breaks nothing" {
   set_time_limit(180s)
-  tab = open_tab("/")
-  tab.resize(700, 500)
-  tab.set_frame_rate(4)
+  tab = open_title()
   tab.run_random_steps(40)
 }

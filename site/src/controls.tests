@@ -1,6 +1,6 @@
 import test_tabs { BrowserTab, css, wait }
 import ./playing {
-  await_card, big_words, follow, player_place, standings, start_first_night, tab_with_course,
+  await_card, big_words, follow, large_window, player_place, standings, start_night, start_rematch,
 }
 
 with test_tabs
@@ -8,7 +8,7 @@ with test_tabs
 test "the arrow keys and WASD both steer the stink" {
   set_time_limit(120s)
   (key, way) = each(("up", -1.0), ("s", 1.0))
-  tab = start_first_night()
+  tab = start_night(:first)
   wait(3s)
   tab.key_down(key)
   wait(1s)
@@ -17,7 +17,7 @@ test "the arrow keys and WASD both steer the stink" {
 
 test "the stink follows the mouse, with no need to press" {
   set_time_limit(120s)
-  tab = start_first_night()
+  tab = start_night(:first, window: large_window)
   wait(3s)
   tab.point_at(css("canvas"), 700.0, 100.0)
   wait(1s)
@@ -26,7 +26,7 @@ test "the stink follows the mouse, with no need to press" {
 
 test "a finger steers the way that it's dragged, wherever it is, and a second is ignored" {
   set_time_limit(120s)
-  tab = start_first_night()
+  tab = start_night(:first, window: large_window)
   wait(3s)
   tab.finger_down(css("canvas"), 900.0, 120.0)
   tab.finger_move(css("canvas"), 900.0, 200.0)
@@ -39,7 +39,7 @@ test "a finger steers the way that it's dragged, wherever it is, and a second is
 
 test "a touch that's interrupted stops steering" {
   set_time_limit(120s)
-  tab = start_first_night()
+  tab = start_night(:first, window: large_window)
   tab.finger_down(css("canvas"), 900.0, 120.0)
   tab.finger_move(css("canvas"), 900.0, 200.0)
   tab.cancel_touch()
@@ -49,7 +49,7 @@ test "a touch that's interrupted stops steering" {
 
 test "a key that's held through a restart still steers" {
   set_time_limit(120s)
-  tab = start_first_night()
+  tab = start_night(:first)
   tab.key_down("up")
   tab.press("r")
   wait(4s)
@@ -58,7 +58,7 @@ test "a key that's held through a restart still steers" {
 
 test "a second finger takes over when the first is lifted" {
   set_time_limit(120s)
-  tab = start_first_night()
+  tab = start_night(:first, window: large_window)
   tab.finger_down(css("canvas"), 900.0, 120.0)
   tab.finger_down(css("canvas"), 300.0, 300.0, finger: 2)
   tab.finger_up()
@@ -87,8 +87,7 @@ test "after any interruption a key steers just if it's down, whenever it went do
   set_time_limit(240s)
   keys = each(interruptions)
   (moment, ends_down) = (each(0..keys.size), each(true, false))
-  tab = start_first_night()
-  tab.resize(700, 500)
+  tab = start_night(:first)
   if not ends_down { tab.key_down("up") }
   for i, key in keys {
     if i == moment {
@@ -103,8 +102,7 @@ test "after any interruption a key steers just if it's down, whenever it went do
 
 test "a finger that stays down through any interruption can go on dragging" {
   set_time_limit(120s)
-  tab = start_first_night()
-  tab.resize(700, 500)
+  tab = start_night(:first)
   tab.finger_down(css("canvas"), 50.0, 400.0)
   for key in each(interruptions) { tab.press(key) }
   tab.finger_move(css("canvas"), 50.0, 250.0)
@@ -113,18 +111,12 @@ test "a finger that stays down through any interruption can go on dragging" {
 
 test "leaving the tab lets go of every key, since the page won't hear it lifted" {
   set_time_limit(120s)
-  tab = start_first_night()
+  tab = start_night(:first)
   tab.key_down("up")
   tab.hide()
   tab.show()
   tab.press("enter")
   expect not is_steered_up(tab)
-}
-
-fn at_countdown() -> BrowserTab {
-  tab = tab_with_course()
-  tab.click(css(".rematch"))
-  tab
 }
 
 test "a dash by keys ends when they're all let go, however briefly, and not when they cancel out" {
@@ -138,14 +130,14 @@ test "a dash by keys ends when they're all let go, however briefly, and not when
     ("2500 +left 250 r 3000", "Scuttle!"),
   )
 
-  tab = at_countdown()
+  tab = start_rematch()
   follow(tab, steps)
   expect big_words(tab) == words
 }
 
 test "a key that repeats after the tab was left is still the same dash" {
   set_time_limit(120s)
-  tab = at_countdown()
+  tab = start_rematch()
   follow(tab, "+left 2750")
   tab.hide()
   tab.show()
@@ -157,7 +149,7 @@ test "a key that repeats after the tab was left is still the same dash" {
 test "a mouse's dash begins when its button is pressed" {
   set_time_limit(120s)
   (is_down_early, is_pressed_late) = (each(false, true), each(false, true))
-  tab = at_countdown()
+  tab = start_rematch()
   tab.point_at(css("canvas"), 50.0, 280.0)
   if is_down_early { tab.pointer_down() }
   wait(2500ms)
@@ -173,7 +165,7 @@ test "a mouse's dash begins when its button is pressed" {
 test "a finger's dash begins when it's first dragged, and goes on through its stick's middle" {
   set_time_limit(120s)
   (early_x, words) = each((300.0, "Flying start!"), (330.0, "Scuttle!"))
-  tab = at_countdown()
+  tab = start_rematch()
   tab.finger_down(css("canvas"), 300.0, 300.0)
   tab.finger_move(css("canvas"), early_x, 300.0)
   wait(2500ms)
@@ -187,7 +179,7 @@ test "a finger's dash begins when it's first dragged, and goes on through its st
 test "at 60 frames a second, half a second early counts, and a frame more doesn't" {
   set_time_limit(120s)
   (steps, words) = each(("250 +left 500", "Flying start!"), ("230 +left 520", "Scuttle!"))
-  tab = at_countdown()
+  tab = start_rematch()
   wait(2250ms)
   tab.set_frame_rate(60)
   follow(tab, steps)
@@ -226,7 +218,7 @@ fn make(tab: BrowserTab, gesture: Gesture) {
 // Makes each gesture that many milliseconds into a rematch of the straight course. Returns the big
 // words at the start, and the player's line in the standings.
 fn race_with(gestures: [(Int, Gesture)]) -> (Text, Text) {
-  tab = at_countdown()
+  tab = start_rematch()
   var words = ""
   for now in 0..5000 by 250 {
     if now == 3000 { words = big_words(tab) }
@@ -273,7 +265,7 @@ test "the mouse and a finger don't cancel each other's dash" {
 test "wherever a finger is lifted, it doesn't block the next press" {
   set_time_limit(240s)
   (goes_down_on, is_lifted_in_pause) = (each("canvas", "dialog h2"), each(false, true))
-  tab = at_countdown()
+  tab = start_rematch()
   if goes_down_on != "canvas" { tab.press("p") }
   tab.finger_down(css(goes_down_on), 10.0, 10.0)
   if goes_down_on == "canvas" { tab.press("p") }
@@ -299,7 +291,7 @@ test "wherever a finger is lifted, it doesn't block the next press" {
 
 test "after a tap, the mouse button is still heard to lift over a button" {
   set_time_limit(120s)
-  tab = at_countdown()
+  tab = start_rematch()
   for gesture in [Gesture.point(left), :press, :tap] { make(tab, gesture) }
   tab.point_at(css("canvas"), 666.0, 34.0)
   tab.pointer_up()
@@ -319,8 +311,7 @@ fn is_going_up(tab: BrowserTab) -> Bool {
 
 test "on the way out, keys come first, and then the oldest press" {
   set_time_limit(120s)
-  tab = start_first_night()
-  tab.resize(700, 500)
+  tab = start_night(:first)
   wait(3s)
   tab.finger_down(css("canvas"), 300.0, 300.0)
   tab.finger_move(css("canvas"), 400.0, 400.0)

@@ -1,15 +1,14 @@
 import test_tabs { BrowserTab, css, role, wait }
 import ./playing {
-  await_card, big_words, follow, reach_countdown, start_later_night, tab_with_course,
-  check_card_fits, choices, dash_home, gauges, ghost_place, lay_late, player_place, small_tab,
-  standings, straight_trot, trot_standings,
+  await_card, big_words, check_card_fits, choices, dash_home, follow, gauges, ghost_place, lay_late,
+  lay_straight, player_place, standings, start_night, start_rematch, straight_trot, trot_standings,
 }
 
 with test_tabs
 
 test "a rematch starts at the countdown, restarts there, and earns nothing" {
   set_time_limit(240s)
-  tab = straight_trot()
+  tab = straight_trot(:first)
   album = tab.stored(:local, "album")
   tab.tap("Race it again")
   for keys in ["r", "p r", "p tab enter"] {
@@ -33,7 +32,7 @@ test "a rematch starts at the countdown, restarts there, and earns nothing" {
 
 test "a rematch is timed without its pauses, and only a lower time is a new record" {
   set_time_limit(240s)
-  tab = straight_trot()
+  tab = straight_trot(:first)
   expect tab.is_visible("You raced it in 21.77 s.") and gauges(tab).size == 3
   expect tab.texts(css(".tally div"))[2] == "5th beetle home 100"
   expect tab.texts(css(".tally dd"))[4] == "1,300"
@@ -74,7 +73,7 @@ test "a rematch is timed without its pauses, and only a lower time is a new reco
 
 test "the ghost repeats the record, on the map and on the road, and takes no place" {
   set_time_limit(240s)
-  tab = straight_trot()
+  tab = straight_trot(:first)
   tab.set_reduced_motion(true)
   tab.click("Race it again")
   for second in 0..24 {
@@ -106,8 +105,7 @@ test "the ghost repeats the record, on the map and on the road, and takes no pla
 
 test "a lost course can be raced again, and is kept once it has a record, but wins nothing" {
   set_time_limit(240s)
-  tab = small_tab()
-  tab.click("Start night 1")
+  tab = start_night(:first)
   lay_late(tab)
 
   // That's five falls.
@@ -145,9 +143,8 @@ fn race_with_lead(tab: BrowserTab, lead: Duration) -> Text {
 
 test "a flying start sets a record, which its ghost repeats after a reload" {
   set_time_limit(240s)
-  tab = small_tab()
-  tab.click("Start night 1")
-  reach_countdown(tab)
+  tab = start_night(:first)
+  lay_straight(tab, until_number: 3)
   expect race_with_lead(tab, 3s) == "Scuttle!" and tab.is_visible("You raced it in 9.94 s.")
   expect tab.texts(css(".tally dt"))[2] == "1st beetle home"
   expect tab.texts(css(".tally dd"))[4] == "2,940"
@@ -184,8 +181,8 @@ test "a night's own race can have a flying start" {
   (lead, words, time, score) =
     each((250ms, "Flying start!", "11.80", "3,140"), (3s, "Scuttle!", "12.01", "3,120"))
 
-  tab = start_later_night(:second)
-  reach_countdown(tab)
+  tab = start_night(:second)
+  lay_straight(tab, until_number: 3)
   expect race_with_lead(tab, lead) == words and tab.is_visible("You raced it in {time} s.")
   expect tab.texts(css(".tally dt"))[2] == "1st beetle home"
   expect tab.texts(css(".tally dd"))[4] == score
@@ -202,8 +199,7 @@ test "only the dash that's under way at the start counts, and a pause doesn't en
     ("+left 2750 p 5000 p 250", "Scuttle!", "9.94"),
   )
 
-  tab = tab_with_course()
-  tab.click(css(".rematch"))
+  tab = start_rematch()
   follow(tab, steps)
   expect big_words(tab) == words
   await_card(tab)

@@ -1,60 +1,86 @@
 // What the page tests share.
-import test_tabs { BoundingBox, BrowserTab, becomes_true, css, open_blank_tab, open_tab, wait }
+import test_tabs { BoundingBox, BrowserTab, becomes_true, css, open_blank_tab, role, wait }
 import ./rules/night { Night }
 import ./rules/packing { pack }
 import ./rules/players { hands_off, laid, raced, straight }
 import ./rules/vector { Vector, xy }
 
-// Four frames a second is the fewest at which the game runs at full speed.
-pub fn start_first_night() -> BrowserTab {
-  tab = open_tab("/")
+// A small window is painted sooner. A test takes the large one if it names pixels in it.
+const small_window = (700, 500)
+pub const large_window = (1280, 800)
+
+// Opens the title screen, after saving `album` if that's given.
+pub fn open_title(album: Text? = none, window: (Int, Int) = small_window) -> BrowserTab {
+  tab = open_blank_tab()
+  if album is some(text) { tab.store(:local, "album", text) }
+  tab.visit("/")
+  tab.resize(window.0, window.1)
+
+  // Four frames a second is the fewest at which the game runs at full speed.
   tab.set_frame_rate(4)
-  tab.click("Start night 1")
   tab
 }
 
-// Starts a night in a small window, for a player who has scored 1,000 on each night before it.
-pub fn start_later_night(night: Night) -> BrowserTab {
+// Starts a night, for a player who has scored 1,000 on each night before it.
+pub fn start_night(night: Night, window: (Int, Int) = small_window) -> BrowserTab {
   bests = Night.all[..Int(night)].map(it => "\"{it.name}\":" + `{"score":1000,"got_home":true}`)
-  tab = open_blank_tab()
-  tab.store(:local, "album", `{"nights":{` + bests.join(",") + "}}")
-  tab.visit("/")
-  tab.resize(700, 500)
-  tab.set_frame_rate(4)
+  album = if night == :first { none } else { some(`{"nights":{` + bests.join(",") + "}}") }
+  tab = open_title(album: album, window: window)
   tab.click("Start night {night.number()}")
   tab
 }
 
-// The title screen, in a small window.
-pub fn small_tab() -> BrowserTab {
-  tab = open_tab("/")
-  tab.resize(700, 500)
-  tab.set_frame_rate(4)
+// The title screen of a browser that keeps the straight course, with a trot for its record.
+fn tab_with_course() -> BrowserTab {
+  var trotted = raced(laid(:first, straight), hands_off)
+  trotted.enter_time()
+  tab = open_title()
+  tab.store(:local, "course/first", pack(trotted.course))
   tab
 }
 
-// Holds right until the countdown's last second.
-pub fn lay_straight(tab: BrowserTab) {
+// The countdown's beginning, in a rematch of that course.
+pub fn start_rematch() -> BrowserTab {
+  tab = tab_with_course()
+  tab.click(css(".rematch"))
+  tab
+}
+
+// Holds right until the frame in which the countdown first shows that number.
+pub fn lay_straight(tab: BrowserTab, until_number: Int = 1) {
   tab.key_down("right")
+
+  // No way out is shorter than this, and it's slow to look after every frame.
   wait(15s)
-  expect becomes_true(40s, () => tab.is_visible("You’re a beetle! 1"))
+  expect becomes_true(40s, () => tab.is_visible("You’re a beetle! {until_number}"))
   tab.key_up("right")
 }
 
-// Holds right until the first frame of the countdown.
-pub fn reach_countdown(tab: BrowserTab) {
-  tab.key_down("right")
-  wait(15s)
-  while not tab.is_visible("You’re a beetle! 3") { wait(250ms) }
-  tab.key_up("right")
+// Holds left for the first 12 seconds of the way out, and then right.
+pub fn lay_late(tab: BrowserTab) {
+  tab.key_down("left")
+  wait(14s)
+  tab.key_up("left")
+  lay_straight(tab)
 }
 
-// The title screen of a browser that keeps the straight course, with a trot for its record.
-pub fn tab_with_course() -> BrowserTab {
-  var trotted = raced(laid(:first, straight), hands_off)
-  trotted.enter_time()
-  tab = small_tab()
-  tab.store(:local, "course/first", pack(trotted.course))
+// Waits for the end card. A beetle that isn't steered trots home meanwhile.
+pub fn await_card(tab: BrowserTab) {
+  what = if tab.is_visible(css(".clock")) { "rematch" } else { "night" }
+  expect becomes_true(60s, () => tab.is_visible(role(:dialog, "The end of the {what}")))
+}
+
+pub fn dash_home(tab: BrowserTab) {
+  tab.key_down("left")
+  await_card(tab)
+  tab.key_up("left")
+}
+
+// The card after a night that's laid straight, and a trot home.
+pub fn straight_trot(night: Night) -> BrowserTab {
+  tab = start_night(night)
+  lay_straight(tab)
+  await_card(tab)
   tab
 }
 
@@ -75,34 +101,7 @@ pub fn follow(tab: BrowserTab, steps: Str) {
 
 pub fn big_words(tab: BrowserTab) -> Text { tab.texts(css(".headline")).join("") }
 
-// Holds left for the first 12 seconds of the way out, and then right.
-pub fn lay_late(tab: BrowserTab) {
-  tab.key_down("left")
-  wait(14s)
-  tab.key_up("left")
-  lay_straight(tab)
-}
-
-pub fn await_card(tab: BrowserTab) {
-  expect becomes_true(150s, () => tab.is_visible(css(".verdict")))
-}
-
-pub fn dash_home(tab: BrowserTab) {
-  tab.key_down("left")
-  await_card(tab)
-  tab.key_up("left")
-}
-
 pub fn choices(tab: BrowserTab) -> List<Text> { tab.texts(css("dialog button")) }
-
-// The card after a trot home on the straight course, in an empty browser.
-pub fn straight_trot() -> BrowserTab {
-  tab = small_tab()
-  tab.click("Start night 1")
-  lay_straight(tab)
-  await_card(tab)
-  tab
-}
 
 pub fn standings(tab: BrowserTab) -> List<Text> { tab.texts(css(".standings li")) }
 
@@ -153,7 +152,7 @@ pub fn shows_whole_card(tab: BrowserTab) -> Bool {
 pub fn check_card_fits(tab: BrowserTab) {
   for (width, height) in [
     (844, 390), (667, 375), (932, 430), (360, 700), (1024, 560), (1024, 561), (1024, 700),
-    (1024, 701), (700, 500),
+    (1024, 701), small_window,
   ] {
     tab.resize(width, height)
     expect shows_whole_card(tab)

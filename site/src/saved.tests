@@ -1,6 +1,7 @@
 import test_tabs { BrowserTab, css, wait }
 import ./playing {
-  await_card, check_card_fits, choices, dash_home, gauges, lay_straight, small_tab, straight_trot,
+  await_card, check_card_fits, choices, dash_home, gauges, lay_straight, open_title, start_night,
+  straight_trot,
 }
 import ./rules/attempt { rematch_on }
 import ./rules/replay { replay }
@@ -15,7 +16,7 @@ fn keeping(tab: BrowserTab) -> Text { tab.texts(css(".keeping p")).join("") }
 
 test "a night's first course is kept at once, and another only when it's chosen" {
   set_time_limit(240s)
-  tab = straight_trot()
+  tab = straight_trot(:first)
   expect keeping(tab) == "This course is kept." and kept_time(tab) == 2177
   expect choices(tab) == ["Next night", "Try again", "Race it again", "All nights"]
 
@@ -62,7 +63,7 @@ test "a night's first course is kept at once, and another only when it's chosen"
 
 test "a course or a record that can't be saved says so, and can still be raced" {
   set_time_limit(240s)
-  tab = small_tab()
+  tab = open_title()
   tab.set_storage_full(true)
   tab.click("Start night 1")
   lay_straight(tab)
@@ -99,7 +100,7 @@ fn saved_with_time(tab: BrowserTab, time: Int) -> Text {
 test "another tab's record stays unless it's beaten, whether or not this tab heard of it" {
   set_time_limit(240s)
   (time, is_heard) = each((900, true), (900, false), (994, false))
-  tab = straight_trot()
+  tab = straight_trot(:first)
   tab.click("Race it again")
   theirs = saved_with_time(tab, time)
   tab.store(:local, "course/first", theirs, is_heard: is_heard)
@@ -116,7 +117,7 @@ test "another tab's record stays unless it's beaten, whether or not this tab hea
 test "a course isn't given the last of the room, which later bests will need" {
   set_time_limit(240s)
   (spare, is_kept) = each((600, false), (2000, true))
-  tab = small_tab()
+  tab = open_title()
 
   // Chromium gives a site 5 × 1,024 × 1,024 letters.
   tab.store(:local, "junk", "x".repeat(5_242_880 - spare))
@@ -129,8 +130,7 @@ test "a course isn't given the last of the room, which later bests will need" {
 
 test "a night that's steered with a restless mouse is saved so that it replays to the same time" {
   set_time_limit(240s)
-  tab = small_tab()
-  tab.click("Start night 1")
+  tab = start_night(:first)
   tab.point_at(css("canvas"), 650.0, 280.0)
   tab.pointer_down()
   var frame = 0

@@ -1,5 +1,5 @@
 import test_tabs { TestColor, css, wait }
-import ../playing { start_later_night }
+import ../playing { start_night }
 
 with test_tabs
 
@@ -14,7 +14,7 @@ test "each night is painted with its own floor and carpet, unlike the stink or a
 
   // The carpet's first bend is toward the viewer on odd nights, and away on even ones.
   heights = each([222.0, 460.0], [460.0, 222.0])
-  tab = start_later_night(:sixth)
+  tab = start_night(:sixth)
   var seen = List<Int>()
   for night in Night.all {
     tab.click("Pause")

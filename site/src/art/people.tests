@@ -1,11 +1,11 @@
 import test_tabs { becomes_true, css, wait }
-import ../playing { start_first_night }
+import ../playing { large_window, start_night }
 import ../rules/vector { toward }
 import ../rules/visitor { Who }
 
 test "as a visitor starts to topple, their shadow is still at their feet" with test_tabs {
   set_time_limit(120s)
-  tab = start_first_night()
+  tab = start_night(:first, window: large_window)
   tab.set_reduced_motion(true)
   wait(4500ms)
   tab.set_frame_rate(20)

@@ -1,12 +1,12 @@
 import test_tabs { BrowserTab, becomes_true, css, wait }
-import ../playing { player_place, start_later_night }
+import ../playing { lay_straight, player_place, start_night }
 import ../rules/night { Night }
 
 with test_tabs
 
 // Holds the right arrow until the stink is this far down the hall. The set is kept from wobbling.
 fn night_as_far_as(night: Night, x: F64) -> BrowserTab {
-  tab = start_later_night(night)
+  tab = start_night(night)
   tab.set_reduced_motion(true)
   tab.key_down("right")
   expect becomes_true(60s, () => player_place(tab).x > x)
@@ -76,11 +76,9 @@ test "the gardener is painted, and sneezes" {
 
 test "all five beetles are painted on the road, with the player at the back" {
   set_time_limit(120s)
-  tab = start_later_night(:second)
+  tab = start_night(:second)
   tab.set_reduced_motion(true)
-  tab.key_down("right")
-  wait(20s)
-  expect becomes_true(30s, () => tab.is_visible("You’re a beetle! 1"))
+  lay_straight(tab)
 
   // The shells are striped, so a few pixels of each are tried.
   shells = [

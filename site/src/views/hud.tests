@@ -1,28 +1,17 @@
 import test_tabs { BrowserTab, becomes_true, css, wait }
 import ../playing {
-  big_words, check_card_fits, follow, gauges, is_inside, start_later_night, tab_with_course,
+  big_words, check_card_fits, follow, gauges, is_inside, lay_late, start_night, start_rematch,
 }
 
 with test_tabs
-
-// Holds left for the first 12 seconds of the way out, and then right until the countdown.
-fn late_countdown() -> BrowserTab {
-  tab = start_later_night(:first)
-  tab.key_down("left")
-  wait(14s)
-  tab.key_up("left")
-  tab.key_down("right")
-  expect becomes_true(30s, () => tab.is_visible("You’re a beetle! 1"))
-  tab.key_up("right")
-  tab
-}
 
 fn is_told_to_dash(tab: BrowserTab) -> Bool { tab.is_visible("A trot won’t get you home. Dash!") }
 fn alarms(tab: BrowserTab) -> List<Text> { tab.texts(css(".alarming dt")) }
 
 test "a late stink that trots home is only alarmed by the bloom's last ten seconds" {
   set_time_limit(180s)
-  tab = late_countdown()
+  tab = start_night(:first)
+  lay_late(tab)
   expect gauges(tab)[0] == "38 s"
   while gauges(tab)[0] != "10 s" {
     expect alarms(tab) == [] and not is_told_to_dash(tab)
@@ -39,7 +28,8 @@ test "a late stink that trots home is only alarmed by the bloom's last ten secon
 
 test "the hint and the Bloom gauge warn of a doomed trot, until a dash or the collapse" {
   set_time_limit(180s)
-  tab = late_countdown()
+  tab = start_night(:first)
+  lay_late(tab)
   album = tab.stored(:local, "album")
   tab.key_down("up")
   wait(9s)
@@ -63,9 +53,8 @@ test "the countdown's hint tells of a flying start and how to dash, and it all f
   set_time_limit(120s)
   (width, height) = each((360, 700), (667, 375), (844, 390))
   how = "Hold the mouse button, hold the arrows or drag to dash that way. Let go to trot safely."
-  tab = tab_with_course()
+  tab = start_rematch()
   tab.set_reduced_motion(true)
-  tab.click(css(".rematch"))
   tab.resize(width, height)
   for (steps, words, hint) in [
     (

@@ -1,5 +1,5 @@
 import test_tabs { BoundingBox, BrowserTab, css, wait }
-import ../playing { await_card, choices, dash_home, lay_straight, small_tab, tab_with_course }
+import ../playing { await_card, choices, dash_home, lay_straight, open_title, start_rematch }
 import ../rules/packing { pack }
 import ../rules/players { homeward, laid, raced, straight }
 
@@ -19,7 +19,7 @@ fn touch_keep(tab: BrowserTab) { tab.finger_down("Keep this course", 40.0, 20.0)
 
 test "a stray tap in the card's first second doesn't replace a kept course" {
   set_time_limit(240s)
-  tab = small_tab()
+  tab = open_title()
   keep_dashed_course(tab)
   tab.click("Start night 1")
   lay_straight(tab)
@@ -80,8 +80,7 @@ fn end_press(tab: BrowserTab, presser: Presser) {
 
 // The card after a rematch, during which another tab has kept a different course.
 fn card_with_offer() -> BrowserTab {
-  tab = tab_with_course()
-  tab.click(css(".rematch"))
+  tab = start_rematch()
   keep_dashed_course(tab)
   dash_home(tab)
   tab

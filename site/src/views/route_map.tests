@@ -1,5 +1,5 @@
-import test_tabs { BrowserTab, becomes_true, css, wait }
-import ../playing { number_in, player_place, start_later_night }
+import test_tabs { BrowserTab, css, wait }
+import ../playing { lay_straight, number_in, player_place, start_night }
 import ../rules/vector { Vector, xy }
 
 with test_tabs
@@ -14,7 +14,7 @@ fn mapped_route(tab: BrowserTab) -> List<Vector> {
 
 test "the map keeps every swerve, and the rivals line up ahead of the player on it" {
   set_time_limit(180s)
-  tab = start_later_night(:second)
+  tab = start_night(:second)
   tab.key_down("right")
   wait(3s)
   var corners = List<Vector>()
@@ -25,8 +25,9 @@ test "the map keeps every swerve, and the rivals line up ahead of the player on 
     tab.key_up(key)
   }
 
+  tab.key_up("right")
   expect corners[0].y < -100.0 and corners[2].y > 100.0
-  expect becomes_true(40s, () => tab.is_visible("You’re a beetle! 1"))
+  lay_straight(tab)
 
   // The map has a point every 32 cm.
   route = mapped_route(tab)
@@ -42,10 +43,8 @@ test "the map keeps every swerve, and the rivals line up ahead of the player on 
 
 test "on the map, the fallen differ from every beetle in shape, and are smaller" {
   set_time_limit(180s)
-  tab = start_later_night(:first)
-  tab.key_down("right")
-  expect becomes_true(30s, () => tab.is_visible("You’re a beetle! 1"))
-  tab.key_up("right")
+  tab = start_night(:first)
+  lay_straight(tab)
   wait(4s)
   crosses = tab.bounding_boxes(css("path.fallen"))
   discs = tab.bounding_boxes(css("circle:is(.rival, .player)"))

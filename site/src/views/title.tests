@@ -1,6 +1,6 @@
-import test_tabs { BrowserTab, css, role, wait }
+import test_tabs { BrowserTab, css, wait }
 import ../playing {
-  await_card, dash_home, gauges, ghost_place, is_inside, lay_late, lay_straight, small_tab,
+  await_card, dash_home, gauges, ghost_place, is_inside, lay_late, lay_straight, open_title,
   standings, straight_trot, trot_standings,
 }
 import ../rules/course { Course }
@@ -29,7 +29,7 @@ fn store_bests(tab: BrowserTab, count: Int, score: Int) {
 
 test "after a reload, a kept course has its record, its ghost and the same race" {
   set_time_limit(240s)
-  tab = straight_trot()
+  tab = straight_trot(:first)
   tab.click("Race it again")
   dash_home(tab)
   tab.reload()
@@ -49,7 +49,7 @@ test "after a reload, a kept course has its record, its ghost and the same race"
 
 test "with two tabs open, a time counts only for the course that it was run on" {
   set_time_limit(240s)
-  first = small_tab()
+  first = open_title()
   store_bests(first, 1, 1300)
   first.store(:local, "course/first", pack(course_of(:first, straight, homeward)))
   first.click(rematch(:first))
@@ -59,7 +59,7 @@ test "with two tabs open, a time counts only for the course that it was run on" 
   await_card(first)
   expect first.is_visible("You raced it in 33.30 s.")
 
-  second = small_tab()
+  second = open_title()
   second.click(rematch(:first))
   second.press("p")
   wait(1s)
@@ -78,7 +78,7 @@ test "with two tabs open, a time counts only for the course that it was run on" 
 
 test "old bests carry over, and the fans and the gardener give the same race after a reload" {
   set_time_limit(300s)
-  tab = small_tab()
+  tab = open_title()
   store_bests(tab, 5, 1000)
   tab.reload()
   expect nights(tab)[..5] == Night.all[..5].map(it => "{it.number()}. {it.title} 1,000")
@@ -121,7 +121,7 @@ fn check_title_fits(tab: BrowserTab) {
 
 test "six of the longest courses are kept and fit a phone, and a spoiled one harms nothing" {
   set_time_limit(400s)
-  tab = small_tab()
+  tab = open_title()
   store_bests(tab, 6, 10_480)
   var shown = List<Text>(), letters = 0
   for night in Night.all {
@@ -154,7 +154,7 @@ test "six of the longest courses are kept and fit a phone, and a spoiled one har
 
 test "a course that outlasts the album can be raced, but opens no night" {
   set_time_limit(240s)
-  tab = small_tab()
+  tab = open_title()
   tab.store(:local, "course/second", pack(course_of(:second, straight, homeward)))
   tab.click(rematch(:second))
   dash_home(tab)
@@ -163,7 +163,7 @@ test "a course that outlasts the album can be raced, but opens no night" {
 
 test "a course that doesn't lead to the beetles counts as none" {
   set_time_limit(120s)
-  tab = small_tab()
+  tab = open_title()
   tab.store(:local, "course/first", pack(Course {
     ..course_of(:first, straight, homeward),
     way_out: [],

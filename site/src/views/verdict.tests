@@ -1,45 +1,28 @@
 import test_tabs { BrowserTab, becomes_true, css, role, wait }
 import ../playing {
-  check_card_fits, gauges, player_place, shows_whole_card, start_first_night, start_later_night,
+  await_card, check_card_fits, gauges, lay_straight, player_place, shows_whole_card, start_night,
+  straight_trot,
 }
 import ../rules/night { Night }
 
 with test_tabs
-
-// A whole night is a lot of frames, and a small window paints them sooner.
-fn small_night() -> BrowserTab {
-  tab = start_first_night()
-  tab.resize(700, 500)
-  tab
-}
-
-fn find_beetles(tab: BrowserTab) {
-  tab.key_down("right")
-  wait(20s)
-  expect becomes_true(10s, () => tab.is_visible("You’re a beetle! 1"))
-  tab.key_up("right")
-}
 
 fn is_stink(tab: BrowserTab, x: F64, y: F64) -> Bool {
   color = tab.color_at(css("canvas"), x, y)
   color.g > color.r + 25 and color.g > color.b + 70
 }
 
-fn await_verdict(tab: BrowserTab) {
-  expect becomes_true(60s, () => tab.is_visible(role(:dialog, "The end of the night")))
-}
-
 test "a straight night is raced on its own trail, won, added up and remembered" {
   set_time_limit(180s)
-  tab = small_night()
-  find_beetles(tab)
+  tab = start_night(:first)
+  lay_straight(tab)
 
   // In this window the road's middle is 276 pixels down, and 83 cm is 55 pixels.
   expect [240.0, 254.0, 298.0, 312.0].map(y => is_stink(tab, 275.0, y))
     == [false, true, true, false]
   tab.key_down("left")
   laid = tab.attribute(css(".hud polyline"), "points")
-  await_verdict(tab)
+  await_card(tab)
   expect laid is not none and tab.attribute(css("dialog polyline"), "points") == laid
 
   // Seven of the lump's 54 pinches are gone, which leaves 96 × 47 / 54 cm over the bare 40 m.
@@ -64,11 +47,10 @@ test "a straight night is raced on its own trail, won, added up and remembered" 
 test "on a phone that's held sideways, all of a winner's card is in view" {
   set_time_limit(180s)
   (width, height) = each((844, 390), (667, 375))
-  tab = start_first_night()
-  tab.resize(width, height)
-  find_beetles(tab)
+  tab = start_night(:first, window: (width, height))
+  lay_straight(tab)
   tab.key_down("left")
-  await_verdict(tab)
+  await_card(tab)
   expect tab.is_visible("First to the feast!")
   expect tab.is_visible("You laid 40 m of stink, 83 cm wide.")
   expect tab.texts(css(".tally dd")) == ["700", "200", "1,500", "540", "2,940"]
@@ -87,8 +69,8 @@ fn pace(tab: BrowserTab) -> F64 {
 
 test "a beetle dashes only while the button is down, and trots home by itself" {
   set_time_limit(180s)
-  tab = small_night()
-  find_beetles(tab)
+  tab = start_night(:first)
+  lay_straight(tab)
   tab.point_at(css("canvas"), 20.0, 280.0)
   wait(1s)
   expect pace(tab).is_near(180.0, 3.0)
@@ -102,7 +84,7 @@ test "a beetle dashes only while the button is down, and trots home by itself" {
   tab.point_at(css("canvas"), 690.0, 280.0)
   expect becomes_true(3s, () => tab.has_text(role(:status), "Over the edge!"))
   tab.pointer_up()
-  await_verdict(tab)
+  await_card(tab)
 
   // One more press on the road, beside the card, doesn't throw the score away.
   tab.pointer_down()
@@ -112,11 +94,11 @@ test "a beetle dashes only while the button is down, and trots home by itself" {
 
 test "a night that's lost opens nothing, and can be tried again" {
   set_time_limit(180s)
-  tab = small_night()
+  tab = start_night(:first)
   tab.key_down("left")
   wait(45s)
   expect tab.has_text(role(:status), "Make for the beetles!")
-  await_verdict(tab)
+  await_card(tab)
 
   // This card ignores the shortcuts.
   tab.press("p")
@@ -137,32 +119,21 @@ test "a night that's lost opens nothing, and can be tried again" {
 
 test "a stink that turns back from the far end is told that it snapped" {
   set_time_limit(180s)
-  tab = small_night()
+  tab = start_night(:first)
   tab.key_down("right")
   expect becomes_true(30s, () => player_place(tab).x > 3750.0)
   tab.key_up("right")
   tab.key_down("left")
-  await_verdict(tab)
+  await_card(tab)
   expect tab.is_visible("Spread too thin!")
   check_card_fits(tab)
-}
-
-// Goes straight out and trots home, and returns the score that the verdict shows.
-fn stroll_through(tab: BrowserTab) -> Text {
-  tab.key_down("right")
-  wait(20s)
-  expect becomes_true(40s, () => tab.is_visible("You’re a beetle! 1"))
-  tab.key_up("right")
-  wait(20s)
-  await_verdict(tab)
-  tab.texts(css(".tally dd"))[4]
 }
 
 test "a later night's result is kept under that night, and opens just the next" {
   set_time_limit(400s)
   night = each(Night.second, :third, :fourth, :fifth, :sixth)
-  tab = start_later_night(night)
-  score = stroll_through(tab)
+  tab = straight_trot(night)
+  score = tab.texts(css(".tally dd"))[4]
   expect tab.texts(css(".prizes li"))
     == ["Get home", "Come first (missed)", "Floor {night.quota} (missed)"]
   expect tab.is_visible("Next night") == (night != :sixth)
@@ -179,11 +150,13 @@ test "a later night's result is kept under that night, and opens just the next" 
 
 test "a worse result doesn't spoil the bests that another tab has saved meanwhile" {
   set_time_limit(180s)
-  tab = start_later_night(:second)
+  tab = start_night(:second)
   best = `{"score":9000,"got_home":true,"won":true,"met_quota":true}`
   bests = ["first", "second", "third"].map(name => "\"{name}\":{best}")
   tab.store(:local, "album", `{"nights":{` + bests.join(",") + "}}", is_heard: false)
-  score = stroll_through(tab)
+  lay_straight(tab)
+  await_card(tab)
+  score = tab.texts(css(".tally dd"))[4]
   expect tab.texts(css(".tally div"))[4] == "Score best 9,000 {score}"
   expect tab.texts(css(".prizes li")) == ["Get home", "Come first (missed)", "Floor 15 (missed)"]
   tab.reload()
