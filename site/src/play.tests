@@ -1,7 +1,8 @@
 import test_tabs { BrowserTab, css, role, wait }
 import ./playing {
   await_card, big_words, check_card_fits, choices, dash_home, follow, gauges, ghost_place, lay_late,
-  lay_straight, player_place, standings, start_night, start_rematch, straight_trot, trot_standings,
+  lay_straight, player_place, score, standings, start_night, start_rematch, straight_trot,
+  trot_standings,
 }
 
 with test_tabs
@@ -35,7 +36,7 @@ test "a rematch is timed without its pauses, and only a lower time is a new reco
   tab = straight_trot(:first)
   expect tab.is_visible("You raced it in 21.77 s.") and gauges(tab).size == 3
   expect tab.texts(css(".tally div"))[2] == "5th beetle home 100"
-  expect tab.texts(css(".tally dd"))[4] == "1,300"
+  expect score(tab) == "1,300"
 
   tab.click("Race it again")
   expect gauges(tab) == ["37 s", "83 cm", "5th of 5", "0.00 s", "21.77 s"]
@@ -147,7 +148,7 @@ test "a flying start sets a record, which its ghost repeats after a reload" {
   lay_straight(tab, until_number: 3)
   expect race_with_lead(tab, 3s) == "Scuttle!" and tab.is_visible("You raced it in 9.94 s.")
   expect tab.texts(css(".tally dt"))[2] == "1st beetle home"
-  expect tab.texts(css(".tally dd"))[4] == "2,940"
+  expect score(tab) == "2,940"
 
   tab.click("Race it again")
   expect race_with_lead(tab, 250ms) == "Flying start!"
@@ -178,14 +179,14 @@ test "a flying start sets a record, which its ghost repeats after a reload" {
 
 test "a night's own race can have a flying start" {
   set_time_limit(240s)
-  (lead, words, time, score) =
+  (lead, words, time, points) =
     each((250ms, "Flying start!", "11.80", "3,140"), (3s, "Scuttle!", "12.01", "3,120"))
 
   tab = start_night(:second)
   lay_straight(tab, until_number: 3)
   expect race_with_lead(tab, lead) == words and tab.is_visible("You raced it in {time} s.")
   expect tab.texts(css(".tally dt"))[2] == "1st beetle home"
-  expect tab.texts(css(".tally dd"))[4] == score
+  expect score(tab) == points
 }
 
 test "only the dash that's under way at the start counts, and a pause doesn't end it" {

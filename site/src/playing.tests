@@ -1,9 +1,23 @@
 // What the page tests share.
 import test_tabs { BoundingBox, BrowserTab, becomes_true, css, open_blank_tab, role, wait }
+import ./rules/course { Course }
 import ./rules/night { Night }
 import ./rules/packing { pack }
-import ./rules/players { hands_off, laid, raced, straight }
+import ./rules/players { hands_off, straight_course }
 import ./rules/vector { Vector, xy }
+
+// An album whose first `nights` each have that score, and the rosette for getting home or all
+// three. It's spelled out, so that the tests notice if a saved album stops opening.
+pub fn album_of(nights: Int, points: Int, has_all_rosettes: Bool = false) -> Text {
+  others = if has_all_rosettes { `,"won":true,"met_quota":true` } else { "" }
+  honors = `{"score":` + "{points}" + `,"got_home":true` + others + "}"
+  `{"nights":{` + Night.all[..nights].map(it => "\"{it.name}\":{honors}").join(",") + "}}"
+}
+
+// Keeps a course for its night, as another tab would.
+pub fn store_course(tab: BrowserTab, course: Course) {
+  tab.store(:local, "course/{course.night.name}", pack(course))
+}
 
 // A small window is painted sooner. A test takes the large one if it names pixels in it.
 const small_window = (700, 500)
@@ -23,25 +37,16 @@ pub fn open_title(album: Text? = none, window: (Int, Int) = small_window) -> Bro
 
 // Starts a night, for a player who has scored 1,000 on each night before it.
 pub fn start_night(night: Night, window: (Int, Int) = small_window) -> BrowserTab {
-  bests = Night.all[..Int(night)].map(it => "\"{it.name}\":" + `{"score":1000,"got_home":true}`)
-  album = if night == :first { none } else { some(`{"nights":{` + bests.join(",") + "}}") }
+  album = if night == :first { none } else { some(album_of(Int(night), 1000)) }
   tab = open_title(album: album, window: window)
   tab.click("Start night {night.number()}")
   tab
 }
 
-// The title screen of a browser that keeps the straight course, with a trot for its record.
-fn tab_with_course() -> BrowserTab {
-  var trotted = raced(laid(:first, straight), hands_off)
-  trotted.enter_time()
-  tab = open_title()
-  tab.store(:local, "course/first", pack(trotted.course))
-  tab
-}
-
-// The countdown's beginning, in a rematch of that course.
+// The countdown's beginning, in a rematch of night 1's straight course. Its record is a trot.
 pub fn start_rematch() -> BrowserTab {
-  tab = tab_with_course()
+  tab = open_title()
+  store_course(tab, straight_course(:first, hands_off))
   tab.click(css(".rematch"))
   tab
 }
@@ -102,6 +107,15 @@ pub fn follow(tab: BrowserTab, steps: Str) {
 pub fn big_words(tab: BrowserTab) -> Text { tab.texts(css(".headline")).join("") }
 
 pub fn choices(tab: BrowserTab) -> List<Text> { tab.texts(css("dialog button")) }
+
+// The score on a night's card.
+pub fn score(tab: BrowserTab) -> Text {
+  line = tab.texts(css(".tally dt")).find_where(it => it.starts_with("Score "))
+  tab.texts(css(".tally dd"))[line else panic("the card has no score")]
+}
+
+// What the card says about keeping its course.
+pub fn keeping(tab: BrowserTab) -> Text { tab.texts(css(".keeping p")).join("") }
 
 pub fn standings(tab: BrowserTab) -> List<Text> { tab.texts(css(".standings li")) }
 

@@ -1,7 +1,7 @@
 import test_tabs { BrowserTab, css, wait }
 import ./playing {
-  await_card, check_card_fits, choices, dash_home, gauges, lay_straight, open_title, start_night,
-  straight_trot,
+  await_card, check_card_fits, choices, dash_home, gauges, keeping, lay_straight, open_title,
+  start_night, straight_trot,
 }
 import ./rules/attempt { rematch_on }
 import ./rules/replay { replay }
@@ -11,8 +11,6 @@ with test_tabs
 fn kept_time(tab: BrowserTab) -> Int? {
   packing.unpack(try tab.stored(:local, "course/first"), :first)?.time()
 }
-
-fn keeping(tab: BrowserTab) -> Text { tab.texts(css(".keeping p")).join("") }
 
 test "a night's first course is kept at once, and another only when it's chosen" {
   set_time_limit(240s)

@@ -1,6 +1,6 @@
 import math { tau }
 import random
-import ./players { again, careful, greedy, hands_off, homeward, laid, raced, straight }
+import ./players { again, careful, entered, greedy, hands_off, homeward, laid, raced, straight }
 import ./vector { toward, xy }
 
 test "a rematch starts just as the first race did, and the same steering ends it the same way" {
@@ -22,12 +22,6 @@ test "a stink that never finds the beetles makes no course" {
   lost = laid(:first, homeward)
   expect lost.game.stage == :over(:collapsed)
   expect lost.rematch() is none and rematch_on(lost.course) is none
-}
-
-fn entered(take attempt: Attempt, steer: fn(Game) -> Vector?) -> Attempt {
-  var ended = raced(attempt, steer)
-  ended.enter_time()
-  ended
 }
 
 test "the first race sets the record, and only a lower time beats it" {

@@ -1,5 +1,5 @@
 import ./attempt { rematch_on }
-import ./players { hands_off, homeward, laid, raced, straight }
+import ./players { entered, hands_off, homeward, laid, raced, straight, straight_course }
 import ./replay { replay }
 
 test "any course is read back as it was packed" (
@@ -28,15 +28,10 @@ fn exactly(steering: [Vector?]) -> List<Text> {
   steering.map(wish => if wish is some(aim) { "{aim.x} {aim.y} {1.0 / aim.y}" } else { "none" })
 }
 
-fn gala_course() -> Course {
-  var won = raced(laid(:sixth, straight), homeward)
-  won.enter_time()
-  won.course
-}
-
 test "a course that's cut short, changed in any letter or under another night can't be read" {
-  text = pack(gala_course())
-  expect unpack(text, :sixth) == gala_course() and unpack(text, :fifth) is none
+  course = straight_course(:sixth, homeward)
+  text = pack(course)
+  expect unpack(text, :sixth) == course and unpack(text, :fifth) is none
   for at in 0..text.size {
     expect unpack(text[..at], :sixth) is none
     expect unpack(
@@ -75,12 +70,11 @@ test "a record from before flying starts isn't given one, even once it has been 
 }
 
 test "a record that's steered like that now keeps its flying start" {
-  var won = raced(
+  won = entered(
     laid(:first, straight),
     game => if game.stage == :hatching and game.stage_ticks < 330 { none } else { homeward(game) },
   )
 
-  won.enter_time()
   course = unpack(pack(won.course), :first) else panic("it can't be read")
   expect course.time() == 975 and ghost_time(course) == 975
 }

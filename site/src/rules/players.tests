@@ -1,6 +1,7 @@
 // Stand-ins for people, which other tests use to play whole nights.
 import math { tau }
 import ./attempt { Attempt }
+import ./course { Course }
 import ./game { Game, opening_ticks }
 import ./happening { Happening }
 import ./night { Night }
@@ -49,6 +50,19 @@ pub fn laid(night: Night, steer: fn(Game) -> Vector?, id: Str = "a course") -> A
 pub fn raced(take attempt: Attempt, steer: fn(Game) -> Vector?) -> Attempt {
   steer_while(edit attempt, _ => true, steer)
   attempt
+}
+
+// The same, with its time entered for the course's record.
+pub fn entered(take attempt: Attempt, steer: fn(Game) -> Vector?) -> Attempt {
+  var ended = raced(attempt, steer)
+  ended.enter_time()
+  ended
+}
+
+// A night's straight course, whose record was raced with `steer`. On night 1 that's 21.77 s for
+// `hands_off`, and 9.94 s for `homeward`.
+pub fn straight_course(night: Night, steer: fn(Game) -> Vector?, id: Str = "a course") -> Course {
+  entered(laid(night, straight, id: id), steer).course
 }
 
 pub fn again(attempt: Attempt) -> Attempt { attempt.rematch() else panic("it has no course") }

@@ -1,26 +1,23 @@
 import test_tabs { BoundingBox, BrowserTab, css, wait }
-import ../playing { await_card, choices, dash_home, lay_straight, open_title, start_rematch }
-import ../rules/packing { pack }
-import ../rules/players { homeward, laid, raced, straight }
+import ../playing {
+  await_card, choices, dash_home, keeping, lay_straight, open_title, start_rematch, store_course,
+}
+import ../rules/course { Course }
+import ../rules/players { homeward, straight_course }
 
 with test_tabs
 
 const offer = "Keeping this one replaces night 1’s course, and its record of 9.94 s."
 
-fn keeping(tab: BrowserTab) -> Text { tab.texts(css(".keeping p")).join("") }
-
-fn keep_dashed_course(tab: BrowserTab) {
-  var dashed = raced(laid(:first, straight, id: "dashed"), homeward)
-  dashed.enter_time()
-  tab.store(:local, "course/first", pack(dashed.course))
-}
+// It's steered like the course that's being raced, but it's another one.
+fn dashed_course() -> Course { straight_course(:first, homeward, id: "dashed") }
 
 fn touch_keep(tab: BrowserTab) { tab.finger_down("Keep this course", 40.0, 20.0) }
 
 test "a stray tap in the card's first second doesn't replace a kept course" {
   set_time_limit(240s)
   tab = open_title()
-  keep_dashed_course(tab)
+  store_course(tab, dashed_course())
   tab.click("Start night 1")
   lay_straight(tab)
   await_card(tab)
@@ -81,7 +78,7 @@ fn end_press(tab: BrowserTab, presser: Presser) {
 // The card after a rematch, during which another tab has kept a different course.
 fn card_with_offer() -> BrowserTab {
   tab = start_rematch()
-  keep_dashed_course(tab)
+  store_course(tab, dashed_course())
   dash_home(tab)
   tab
 }
@@ -102,7 +99,7 @@ test "however it's made, a press keeps the course just if it began after the car
     if presses[0].0 < 0 {
       // The countdown and the dash take 12.94 s, and the card comes a second and a half later.
       tab.click("Race it again")
-      keep_dashed_course(tab)
+      store_course(tab, dashed_course())
       tab.key_down("left")
       now = -14_500
     }

@@ -1,31 +1,17 @@
 import test_tabs { BrowserTab, css, wait }
 import ../playing {
-  await_card, dash_home, gauges, ghost_place, is_inside, lay_late, lay_straight, open_title,
-  standings, straight_trot, trot_standings,
+  album_of, await_card, dash_home, gauges, ghost_place, is_inside, lay_late, lay_straight,
+  open_title, score, standings, store_course, straight_trot, trot_standings,
 }
 import ../rules/course { Course }
-import ../rules/game { Game }
 import ../rules/night { Night }
 import ../rules/packing { pack }
-import ../rules/players { dithering, homeward, laid, raced, roundabout, straight }
-import ../rules/vector { Vector }
+import ../rules/players { dithering, entered, homeward, laid, raced, roundabout, straight_course }
 
 with test_tabs
 
 fn rematch(night: Night) -> Text { css("nav > :nth-child({night.number()}) .rematch") }
 fn nights(tab: BrowserTab) -> List<Text> { tab.texts(css("nav > div")) }
-
-fn course_of(night: Night, out: fn(Game) -> Vector?, back: fn(Game) -> Vector?) -> Course {
-  var ended = raced(laid(night, out), back)
-  ended.enter_time()
-  ended.course
-}
-
-// An album as it was saved before there were courses.
-fn store_bests(tab: BrowserTab, count: Int, score: Int) {
-  bests = Night.all[..count].map(it => "\"{it.name}\":\{\"score\":{score},\"got_home\":true}")
-  tab.store(:local, "album", `{"nights":{` + bests.join(",") + "}}")
-}
 
 test "after a reload, a kept course has its record, its ghost and the same race" {
   set_time_limit(240s)
@@ -49,9 +35,8 @@ test "after a reload, a kept course has its record, its ghost and the same race"
 
 test "with two tabs open, a time counts only for the course that it was run on" {
   set_time_limit(240s)
-  first = open_title()
-  store_bests(first, 1, 1300)
-  first.store(:local, "course/first", pack(course_of(:first, straight, homeward)))
+  first = open_title(album: album_of(1, 1300))
+  store_course(first, straight_course(:first, homeward))
   first.click(rematch(:first))
   dash_home(first)
   first.click("Lay a new course")
@@ -78,15 +63,13 @@ test "with two tabs open, a time counts only for the course that it was run on" 
 
 test "old bests carry over, and the fans and the gardener give the same race after a reload" {
   set_time_limit(300s)
-  tab = open_title()
-  store_bests(tab, 5, 1000)
-  tab.reload()
+  tab = open_title(album: album_of(5, 1000))
   expect nights(tab)[..5] == Night.all[..5].map(it => "{it.number()}. {it.title} 1,000")
   tab.click("Start night 6")
   lay_straight(tab)
   dash_home(tab)
   expect tab.is_visible("You raced it in 23.50 s.") and gauges(tab)[2] == "1st of 5"
-  expect tab.texts(css(".tally dd"))[4] == "3,960"
+  expect score(tab) == "3,960"
   tab.reload()
   tab.click(rematch(:sixth))
   dash_home(tab)
@@ -121,16 +104,14 @@ fn check_title_fits(tab: BrowserTab) {
 
 test "six of the longest courses are kept and fit a phone, and a spoiled one harms nothing" {
   set_time_limit(400s)
-  tab = open_title()
-  store_bests(tab, 6, 10_480)
+  tab = open_title(album: album_of(6, 10_480))
   var shown = List<Text>(), letters = 0
   for night in Night.all {
-    course = course_of(night, roundabout, dithering)
+    course = entered(laid(night, roundabout), dithering).course
     time = course.time() else panic("it didn't get home")
     expect course.way_out.size > night.seconds * 108 and time > night.seconds * 80
-    text = pack(course)
-    letters += text.size
-    tab.store(:local, "course/{night.name}", text)
+    letters += pack(course).size
+    store_course(tab, course)
     shown.push("{night.number()}. {night.title} 10,480 Rematch Record {race_time(time)}")
   }
 
@@ -155,7 +136,7 @@ test "six of the longest courses are kept and fit a phone, and a spoiled one har
 test "a course that outlasts the album can be raced, but opens no night" {
   set_time_limit(240s)
   tab = open_title()
-  tab.store(:local, "course/second", pack(course_of(:second, straight, homeward)))
+  store_course(tab, straight_course(:second, homeward))
   tab.click(rematch(:second))
   dash_home(tab)
   expect tab.is_disabled("Lay a new course") and tab.stored(:local, "album") is none
@@ -164,11 +145,7 @@ test "a course that outlasts the album can be raced, but opens no night" {
 test "a course that doesn't lead to the beetles counts as none" {
   set_time_limit(120s)
   tab = open_title()
-  tab.store(:local, "course/first", pack(Course {
-    ..course_of(:first, straight, homeward),
-    way_out: [],
-  }))
-
+  store_course(tab, Course { ..straight_course(:first, homeward), way_out: [] })
   tab.click(rematch(:first))
   expect nights(tab)[0] == "1. Members’ Preview"
 }

@@ -1,7 +1,7 @@
 import test_tabs { BrowserTab, becomes_true, css, role, wait }
 import ../playing {
-  await_card, check_card_fits, gauges, lay_straight, player_place, shows_whole_card, start_night,
-  straight_trot,
+  album_of, await_card, check_card_fits, gauges, lay_straight, player_place, score,
+  shows_whole_card, start_night, straight_trot,
 }
 import ../rules/night { Night }
 
@@ -133,7 +133,7 @@ test "a later night's result is kept under that night, and opens just the next" 
   set_time_limit(400s)
   night = each(Night.second, :third, :fourth, :fifth, :sixth)
   tab = straight_trot(night)
-  score = tab.texts(css(".tally dd"))[4]
+  points = score(tab)
   expect tab.texts(css(".prizes li"))
     == ["Get home", "Come first (missed)", "Floor {night.quota} (missed)"]
   expect tab.is_visible("Next night") == (night != :sixth)
@@ -143,7 +143,7 @@ test "a later night's result is kept under that night, and opens just the next" 
   tab.reload()
 
   var open = Night.all[..Int(night)].map(it => "{it.number()}. {it.title} 1,000")
-  open.push("{night.number()}. {night.title} {score}")
+  open.push("{night.number()}. {night.title} {points}")
   if night.next() is some(next) { open.push("{next.number()}. {next.title}") }
   expect tab.texts(css(".night:enabled")) == open
 }
@@ -151,13 +151,10 @@ test "a later night's result is kept under that night, and opens just the next" 
 test "a worse result doesn't spoil the bests that another tab has saved meanwhile" {
   set_time_limit(180s)
   tab = start_night(:second)
-  best = `{"score":9000,"got_home":true,"won":true,"met_quota":true}`
-  bests = ["first", "second", "third"].map(name => "\"{name}\":{best}")
-  tab.store(:local, "album", `{"nights":{` + bests.join(",") + "}}", is_heard: false)
+  tab.store(:local, "album", album_of(3, 9000, has_all_rosettes: true), is_heard: false)
   lay_straight(tab)
   await_card(tab)
-  score = tab.texts(css(".tally dd"))[4]
-  expect tab.texts(css(".tally div"))[4] == "Score best 9,000 {score}"
+  expect tab.texts(css(".tally div")).last() == "Score best 9,000 {score(tab)}"
   expect tab.texts(css(".prizes li")) == ["Get home", "Come first (missed)", "Floor 15 (missed)"]
   tab.reload()
   expect tab.texts(css(".night:enabled")) == [
