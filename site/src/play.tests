@@ -7,6 +7,29 @@ import ./playing {
 
 with test_tabs
 
+test "a restart gives a fresh lump and stands everyone up" {
+  set_time_limit(120s)
+  tab = start_night(:first)
+  wait(6s)
+  expect tab.count(css(".fallen")) == 1
+  tab.press("r")
+  expect gauges(tab) == ["55 s", "96 cm", "0 goal 10"] and tab.count(css(".standing")) == 18
+}
+
+test "a restart stays on a later night, and an earlier one can be chosen again" {
+  set_time_limit(120s)
+  tab = start_night(:third)
+  tab.press("r")
+  expect tab.is_visible("Night 3: Some Fresh Air") and tab.count(css(".standing")) == 30
+  tab.press("p")
+  tab.click("Restart")
+  expect tab.is_visible("Night 3: Some Fresh Air")
+  tab.click("Pause")
+  tab.click("All nights")
+  tab.click(css("nav > :nth-child(2) .night"))
+  expect tab.is_visible("Night 2: Word Gets Round") and tab.count(css(".standing")) == 24
+}
+
 test "a rematch starts at the countdown, restarts there, and earns nothing" {
   set_time_limit(240s)
   tab = straight_trot(:first)

@@ -1,4 +1,4 @@
-import test_tabs { BrowserTab, css, wait }
+import test_tabs { BrowserTab, css, open_tab, wait }
 import ./playing {
   await_card, check_card_fits, choices, dash_home, gauges, keeping, lay_straight, open_title,
   start_night, straight_trot,
@@ -145,4 +145,12 @@ test "a night that's steered with a restless mouse is saved so that it replays t
   best = course.record else panic("it has no record")
   expect text.size > 2000 and replay(start.game, best.steering).race_time() == best.time
   expect tab.is_visible("You raced it in {(F64(best.time) / 100.0).to_fixed(2)} s.")
+}
+
+test "muting lasts until the next visit" {
+  set_time_limit(120s)
+  tab = open_tab("/")
+  tab.click("Mute")
+  tab.reload()
+  expect tab.attribute("Mute", "aria-pressed") == "true"
 }

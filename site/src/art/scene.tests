@@ -1,8 +1,54 @@
 import test_tabs { BrowserTab, becomes_true, css, wait }
-import ../playing { lay_straight, player_place, start_night }
+import ../playing { large_window, lay_straight, player_place, start_night, victim_place }
 import ../rules/night { Night }
 
 with test_tabs
+
+test "a red carpet runs across the floor" {
+  set_time_limit(120s)
+  tab = start_night(:first, window: large_window)
+  wait(300ms)
+  color = tab.color_at(css("canvas"), 940.0, 715.0)
+  expect color.r > color.g + 60 and color.r > color.b + 40
+}
+
+test "the flower begins as a green bud" {
+  set_time_limit(120s)
+  tab = start_night(:first, window: large_window)
+  wait(300ms)
+  color = tab.color_at(css("canvas"), 520.0, 590.0)
+  expect color.g > color.r + 15 and color.g > color.b + 15
+}
+
+test "the flower opens, and the stink comes out" {
+  set_time_limit(120s)
+  tab = start_night(:first, window: large_window)
+  wait(5s)
+  color = tab.color_at(css("canvas"), 350.0, 480.0)
+  expect color.g > 180 and color.b < 120
+}
+
+test "Lady Ptarmigan's purple coat is painted on the road, where she fell" {
+  set_time_limit(120s)
+  tab = start_night(:first, window: large_window)
+  wait(7s)
+
+  // The middle of the window is about 130 cm ahead of the stink, and a centimeter is 0.9 pixels.
+  x = 640.0 + 0.9 * (victim_place(tab).x - player_place(tab).x - 130.0)
+  color = tab.color_at(css("canvas"), x, 454.0)
+  expect color.r > 150 and color.b > color.g + 60
+}
+
+test "a victim's face is shown in close-up, for a moment" {
+  set_time_limit(120s)
+  tab = start_night(:first, window: large_window)
+  wait(5750ms)
+  locket = tab.color_at(css("canvas"), 115.0, 150.0)
+  expect locket.g > locket.r + 30
+  wait(2s)
+  floor = tab.color_at(css("canvas"), 115.0, 150.0)
+  expect floor.g < floor.r
+}
 
 // Holds the right arrow until the stink is this far down the hall. The set is kept from wobbling.
 fn night_as_far_as(night: Night, x: F64) -> BrowserTab {

@@ -1,9 +1,24 @@
 import test_tabs { BrowserTab, becomes_true, css, wait }
 import ../playing {
   big_words, check_card_fits, follow, gauges, is_inside, lay_late, start_night, start_rematch,
+  victim_place,
 }
 
 with test_tabs
+
+test "the first nose shows on the gauges and on the map" {
+  set_time_limit(120s)
+  tab = start_night(:first)
+  expect gauges(tab) == ["55 s", "96 cm", "0 goal 10"]
+  expect tab.count(css(".standing")) == 18
+  wait(6500ms)
+
+  // Each of the 18 noses takes a 54th of the lump, and 96 × 53 / 54 is 94.2.
+  expect gauges(tab) == ["51 s", "94 cm", "1 goal 10"]
+  expect tab.count(css(".standing")) == 17 and tab.count(css(".fallen")) == 1
+  expect victim_place(tab).y == 0.0
+  expect tab.attribute(css("polyline"), "points")?.starts_with("0,0 32,0 64,0 ") == true
+}
 
 fn is_told_to_dash(tab: BrowserTab) -> Bool { tab.is_visible("A trot won’t get you home. Dash!") }
 fn alarms(tab: BrowserTab) -> List<Text> { tab.texts(css(".alarming dt")) }
@@ -72,4 +87,11 @@ test "the countdown's hint tells of a flying start and how to dash, and it all f
     // The beetle is about halfway down the window.
     expect hint_box.y > 0.7 * window.height
   }
+}
+
+test "on a phone, the gauges keep clear of Pause" {
+  set_time_limit(120s)
+  tab = start_night(:first, window: (360, 700))
+  pause = tab.bounding_box("Pause")
+  expect tab.bounding_boxes(css(".gauges > div")).all(gauge => not gauge.overlaps(pause))
 }

@@ -1,4 +1,4 @@
-import test_tabs { BrowserTab, css, wait }
+import test_tabs { BrowserTab, css, open_blank_tab, wait }
 import ../playing {
   album_of, await_card, dash_home, gauges, ghost_place, is_inside, lay_late, lay_straight,
   open_title, score, standings, store_course, straight_trot, trot_standings,
@@ -148,4 +148,20 @@ test "a course that doesn't lead to the beetles counts as none" {
   store_course(tab, Course { ..straight_course(:first, homeward), way_out: [] })
   tab.click(rematch(:first))
   expect nights(tab)[0] == "1. Members’ Preview"
+}
+
+test "only the first night is open to a newcomer, or if the saved album is damaged" {
+  set_time_limit(120s)
+  tab = open_blank_tab()
+  tab.store(:local, "album", each<Str?>(none, "\{oops"))
+  tab.visit("/")
+  expect tab.texts(css(".night:enabled")) == ["1. Members’ Preview"]
+  tab.press("enter")
+  expect tab.is_visible("Night 1: Members’ Preview")
+}
+
+test "a newcomer's title screen fits a phone" {
+  set_time_limit(120s)
+  tab = open_title(window: (360, 700))
+  expect not tab.overflows_horizontally(css(".title"))
 }

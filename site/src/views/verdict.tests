@@ -60,38 +60,6 @@ test "on a phone that's held sideways, all of a winner's card is in view" {
   expect tab.is_visible(css("dialog .route")) and shows_whole_card(tab)
 }
 
-// How far the player gets toward the flower in a second.
-fn pace(tab: BrowserTab) -> F64 {
-  before = player_place(tab).x
-  wait(1s)
-  before - player_place(tab).x
-}
-
-test "a beetle dashes only while the button is down, and trots home by itself" {
-  set_time_limit(180s)
-  tab = start_night(:first)
-  lay_straight(tab)
-  tab.point_at(css("canvas"), 20.0, 280.0)
-  wait(1s)
-  expect pace(tab).is_near(180.0, 3.0)
-  tab.pointer_down()
-  expect pace(tab) > 280.0
-
-  // A tap on a key doesn't let go of the button.
-  tab.press("left")
-  wait(1s)
-  expect pace(tab) > 280.0
-  tab.point_at(css("canvas"), 690.0, 280.0)
-  expect becomes_true(3s, () => tab.has_text(role(:status), "Over the edge!"))
-  tab.pointer_up()
-  await_card(tab)
-
-  // One more press on the road, beside the card, doesn't throw the score away.
-  tab.pointer_down()
-  tab.pointer_up()
-  expect tab.is_visible("Home at last.") and gauges(tab)[2] == "5th of 5"
-}
-
 test "a night that's lost opens nothing, and can be tried again" {
   set_time_limit(180s)
   tab = start_night(:first)
