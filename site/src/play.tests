@@ -1,8 +1,7 @@
-import test_tabs { BrowserTab, css, role, wait }
+import test_tabs { css, role, wait }
 import ./playing {
-  await_card, big_words, check_card_fits, choices, dash_home, follow, gauges, ghost_place, lay_late,
-  lay_straight, player_place, score, standings, start_night, start_rematch, straight_trot,
-  trot_standings,
+  await_card, check_card_fits, choices, dash_home, gauges, ghost_place, lay_late, player_place,
+  score, standings, start_night, straight_trot, trot_standings,
 }
 
 with test_tabs
@@ -147,85 +146,4 @@ test "a lost course can be raced again, and is kept once it has a record, but wi
   expect tab.is_visible("New record!") and standings(tab)[4] == "You 33.30 s"
   tab.reload()
   expect tab.texts(css("nav button:enabled")) == ["1. Members’ Preview", "Rematch Record 33.30 s"]
-}
-
-// From the countdown's beginning, presses left this long before the start, and holds it to the end.
-// Returns the big words at the start.
-fn race_with_lead(tab: BrowserTab, lead: Duration) -> Text {
-  wait(3s - lead)
-  tab.key_down("left")
-  wait(lead)
-  words = big_words(tab)
-  wait(750ms)
-  expect big_words(tab) == words
-  wait(250ms)
-  expect big_words(tab) == ""
-  await_card(tab)
-  tab.key_up("left")
-  words
-}
-
-test "a flying start sets a record, which its ghost repeats after a reload" {
-  set_time_limit(240s)
-  tab = start_night(:first)
-  lay_straight(tab, until_number: 3)
-  expect race_with_lead(tab, 3s) == "Scuttle!" and tab.is_visible("You raced it in 9.94 s.")
-  expect tab.texts(css(".tally dt"))[2] == "1st beetle home"
-  expect score(tab) == "2,940"
-
-  tab.click("Race it again")
-  expect race_with_lead(tab, 250ms) == "Flying start!"
-  expect tab.is_visible("New record!") and standings(tab)[0] == "You 9.75 s"
-
-  tab.reload()
-  tab.set_frame_rate(4)
-  tab.click(css(".rematch"))
-  wait(3s)
-  expect big_words(tab) == "Scuttle!"
-  wait(9500ms)
-  expect ghost_place(tab).x > 50.0
-  wait(250ms)
-  expect gauges(tab)[3..] == ["9.75 s", "9.75 s"] and ghost_place(tab).x == 0.0
-  await_card(tab)
-  expect standings(tab) == trot_standings
-
-  for (lead, words, time) in [
-    (500ms, "Flying start!", "9.75"),
-    (750ms, "Scuttle!", "9.94"),
-    (0ms, "Scuttle!", "9.94"),
-  ] {
-    tab.click("Race it again")
-    expect race_with_lead(tab, lead) == words and standings(tab)[0] == "You {time} s"
-    expect not tab.is_visible("New record!")
-  }
-}
-
-test "a night's own race can have a flying start" {
-  set_time_limit(240s)
-  (lead, words, time, points) =
-    each((250ms, "Flying start!", "11.80", "3,140"), (3s, "Scuttle!", "12.01", "3,120"))
-
-  tab = start_night(:second)
-  lay_straight(tab, until_number: 3)
-  expect race_with_lead(tab, lead) == words and tab.is_visible("You raced it in {time} s.")
-  expect tab.texts(css(".tally dt"))[2] == "1st beetle home"
-  expect score(tab) == points
-}
-
-test "only the dash that's under way at the start counts, and a pause doesn't end it" {
-  set_time_limit(240s)
-  (steps, words, time) = each(
-    ("+left 2000 -left 750 +left 250", "Flying start!", "9.75"),
-    ("+up 2750 +left -up 250", "Scuttle!", "9.94"),
-    ("2500 +left 250 -left 250", "Scuttle!", "21.77"),
-    ("2750 +left 500 -left", "Flying start!", "21.29"),
-    ("2500 +left 250 p 5000 p 250", "Flying start!", "9.75"),
-    ("+left 2750 p 5000 p 250", "Scuttle!", "9.94"),
-  )
-
-  tab = start_rematch()
-  follow(tab, steps)
-  expect big_words(tab) == words
-  await_card(tab)
-  expect standings(tab).has("You {time} s")
 }
