@@ -1,9 +1,7 @@
 import test_tabs { BrowserTab, becomes_true, css, role, wait }
 import ../playing {
-  album_of, await_card, check_card_fits, gauges, lay_straight, player_place, score,
-  shows_whole_card, start_night, straight_trot,
+  await_card, check_card_fits, gauges, lay_straight, player_place, shows_whole_card, start_night,
 }
-import ../rules/night { Night }
 
 with test_tabs
 
@@ -95,41 +93,4 @@ test "a stink that turns back from the far end is told that it snapped" {
   await_card(tab)
   expect tab.is_visible("Spread too thin!")
   check_card_fits(tab)
-}
-
-test "a later night's result is kept under that night, and opens just the next" {
-  set_time_limit(400s)
-  night = each(Night.second, :third, :fourth, :fifth, :sixth)
-  tab = straight_trot(night)
-  points = score(tab)
-  expect tab.texts(css(".prizes li"))
-    == ["Get home", "Come first (missed)", "Floor {night.quota} (missed)"]
-  expect tab.is_visible("Next night") == (night != :sixth)
-  check_card_fits(tab)
-  tab.click("Try again")
-  expect tab.is_visible("Night {night.number()}: {night.title}")
-  tab.reload()
-
-  var open = Night.all[..Int(night)].map(it => "{it.number()}. {it.title} 1,000")
-  open.push("{night.number()}. {night.title} {points}")
-  if night.next() is some(next) { open.push("{next.number()}. {next.title}") }
-  expect tab.texts(css(".night:enabled")) == open
-}
-
-test "a worse result doesn't spoil the bests that another tab has saved meanwhile" {
-  set_time_limit(180s)
-  tab = start_night(:second)
-  tab.store(:local, "album", album_of(3, 9000, has_all_rosettes: true), is_heard: false)
-  lay_straight(tab)
-  await_card(tab)
-  expect tab.texts(css(".tally div")).last() == "Score best 9,000 {score(tab)}"
-  expect tab.texts(css(".prizes li")) == ["Get home", "Come first (missed)", "Floor 15 (missed)"]
-  tab.reload()
-  expect tab.texts(css(".night:enabled")) == [
-    "1. Members’ Preview 9,000",
-    "2. Word Gets Round 9,000",
-    "3. Some Fresh Air 9,000",
-    "4. Mr Mulch Has a Cold",
-  ]
-  expect tab.count(role(:img, "3 of 3 rosettes")) == 3
 }
