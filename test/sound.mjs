@@ -4,7 +4,7 @@ import assert from "node:assert/strict"
 import { inChromium } from "./chromium.mjs"
 
 // This runs in the page.
-function record() {
+function listen() {
   if (window !== top) return
   localStorage.removeItem("muted")
   const rate = 8192, quarter = rate / 4, most = 1200
@@ -50,10 +50,11 @@ function record() {
 // Anything fainter is the last ring of a note that's over.
 const isHeard = peak => peak > 0.001
 
-await inChromium([], async ({ openTab }) => {
+// The countdown beeps as each number appears, through a pause, a restart or Mute.
+async function testBeepTimes(openTab) {
   // Starts a rematch and clicks each button at its time. Returns when something was heard.
   async function timesHeard(seconds, clicks) {
-    const tab = await openTab(record)
+    const tab = await openTab(listen)
     const peaks = await tab.run(async (seconds, clicks) => {
       await click("Rematch")
       for (let now = 0; now < seconds; now += 0.25) {
@@ -77,18 +78,23 @@ await inChromium([], async ({ openTab }) => {
   assert.deepEqual(await timesHeard(7, [[0.5, "p"], [4.5, "Carry on"]]), [0, 5, 6])
   assert.deepEqual(await timesHeard(3.5, [[0.5, "r"]]), [0, 0.5, 1.5, 2.5])
   assert.deepEqual(await timesHeard(5, [[0.5, "p"], [0.5, "All nights"]]), [0])
+}
 
-  // However a countdown is interrupted, each number that appears unmuted has one beep, and nothing
-  // else is heard. A step is only taken while no beep is sounding.
-  const countdowns = await openTab(record)
-  const [due, loudness] = await countdowns.run(async () => {
+// However a countdown is interrupted, each number that appears unmuted has one beep, and nothing
+// else is heard. A step is only taken while no beep is sounding.
+async function testAnyCountdown(openTab) {
+  const tab = await openTab(listen)
+  const [due, loudness] = await tab.run(async () => {
     const due = []
     let seed = 1, shown = "", quartersLeft = 0
     while (due.length < 300) {
       seed = seed * 48271 % 2147483647
       const steps = textOf(".title") ? ["Rematch", "Mute"]
         : textOf("dialog") ? ["Carry on", "Restart", "All nights"] : ["p", "r", "Mute"]
-      const drawn = textOf(".headline") === shown ? steps[seed % 10] : undefined
+
+      // Each step has one chance in ten. Otherwise none is taken, so that the countdown gets on.
+      const roll = seed % 10, isQuiet = textOf(".headline") === shown
+      const drawn = isQuiet && roll < steps.length ? steps[roll] : null
 
       // The race never begins, since it has other sounds.
       const step = quartersLeft === 1 ? "r" : drawn
@@ -107,11 +113,13 @@ await inChromium([], async ({ openTab }) => {
   assert.ok(isHeard(oneBeep) && due.filter(Boolean).length > 30, "too few beeps were tried")
   assert.deepEqual(loudness.map(peak => Math.round(peak / oneBeep)), due.map(Number),
     "the beeps don't follow the numbers")
+}
 
-  // The game is muted for every other quarter of a second, through a way out and a whole race. So
-  // in one of these runs, each sound is muted a quarter of a second after it has begun.
+// The game is muted for every other quarter of a second, through a way out and a whole race. So
+// in one of these runs, each sound is muted a quarter of a second after it has begun.
+async function testMuteIsSilent(openTab) {
   for (const isElsewhere of [false, true]) {
-    const tab = await openTab(record)
+    const tab = await openTab(listen)
     const [muted, loudness] = await tab.run(async isElsewhere => {
       const muted = []
       async function flicker(seconds) {
@@ -134,4 +142,10 @@ await inChromium([], async ({ openTab }) => {
     const noisy = loudness.flatMap((peak, i) => muted[i] && peak > 0 ? [i / 4] : [])
     assert.deepEqual(noisy, [], `a muted game made a sound at ${noisy.join(", ")} s`)
   }
+}
+
+await inChromium([], async ({ openTab }) => {
+  await testBeepTimes(openTab)
+  await testAnyCountdown(openTab)
+  await testMuteIsSilent(openTab)
 })
