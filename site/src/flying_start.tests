@@ -2,9 +2,10 @@
 // rules/game.tests.
 import test_tabs { BrowserTab, css, wait }
 import ./playing {
-  await_card, big_words, follow, gauges, ghost_place, lay_straight, score, standings, start_night,
-  start_rematch, trot_standings,
+  await_card, big_words, follow, gauges, ghost_place, lay_straight, open_title, score, standings,
+  start_night, start_rematch, trot_standings,
 }
+import ./rules/players { well_timed_old_course }
 
 with test_tabs
 
@@ -57,6 +58,17 @@ test "a flying start sets a record, which its ghost repeats after a reload" {
     expect race_with_lead(tab, lead) == words and standings(tab)[0] == "You {time} s"
     expect not tab.is_visible("New record!")
   }
+}
+
+test "on a course from before flying starts, a late dash flies and beats the old record" {
+  set_time_limit(120s)
+  tab = open_title()
+  tab.store(:local, "course/first", well_timed_old_course)
+  expect tab.texts(css(".rematch")) == ["Rematch Record 9.94 s"]
+  tab.click(css(".rematch"))
+  expect race_with_lead(tab, 250ms) == "Flying start!" and tab.is_visible("New record!")
+  tab.reload()
+  expect tab.texts(css(".rematch")) == ["Rematch Record 9.75 s"]
 }
 
 test "a night's own race can have a flying start" {
@@ -158,6 +170,7 @@ test "at 60 frames a second, half a second early counts, and a frame more doesn'
 
 // What a hand does on the canvas. The beetle is between `left` and `right`.
 type Gesture =
+  | rest(finger: Int)
   | drag(finger: Int)
   | drag_on(finger: Int)
   | lift(finger: Int)
@@ -171,6 +184,7 @@ const right = 690.0
 
 fn make(tab: BrowserTab, gesture: Gesture) {
   match gesture {
+    :rest(finger) => tab.finger_down(css("canvas"), 600.0, 150.0, finger: finger)
     :drag(finger) => {
       tab.finger_down(css("canvas"), 300.0, 300.0 + 30.0 * F64(finger), finger: finger)
       tab.finger_move(css("canvas"), 200.0, 300.0 + 30.0 * F64(finger), finger: finger)
@@ -218,6 +232,31 @@ test "a finger that's dragged after the last was lifted is a new dash" {
   set_time_limit(120s)
   expect race_with([(0, :drag(1)), (2500, :lift(1)), (2750, :drag(2))])
     == ("Flying start!", "You 9.75 s")
+}
+
+test "a resting finger blocks a later drag, whose dash begins when that finger is lifted" {
+  set_time_limit(120s)
+  resting = [(0, Gesture.rest(1)), (1000, :drag(2))]
+  expect race_with(resting) == ("Scuttle!", "You 21.77 s")
+  expect race_with(resting + [(2750, Gesture.lift(1))]) == ("Flying start!", "You 9.75 s")
+}
+
+test "a pause or a restart lets go of a mouse button that's still down" {
+  set_time_limit(240s)
+  (steps, words, time) = each(
+    ("500", "Flying start!", "9.75"),
+    ("250 p p 250", "Scuttle!", "21.77"),
+    ("250 r 3000", "Scuttle!", "21.77"),
+  )
+
+  tab = start_rematch()
+  wait(2500ms)
+  make(tab, :point(left))
+  make(tab, :press)
+  follow(tab, steps)
+  expect big_words(tab) == words
+  await_card(tab)
+  expect standings(tab).has("You {time} s")
 }
 
 test "the mouse and a finger don't cancel each other's dash" {

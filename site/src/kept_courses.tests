@@ -74,6 +74,17 @@ test "a night's first course is kept at once, and another only when it's chosen"
   expect tab.stored_keys(:local) == ["album", "course/first"]
 }
 
+test "Esc leaves the end card for the title, with the score entered and the kept course unchanged" {
+  set_time_limit(120s)
+  tab = start_night(:first)
+  store_course(tab, straight_course(:first, homeward))
+  lay_straight(tab)
+  await_card(tab)
+  tab.press("escape")
+  expect tab.texts(css("nav button:enabled"))
+    == ["1. Members’ Preview 1,300", "Rematch Record 9.94 s", "2. Word Gets Round"]
+}
+
 test "a course or a record that can't be saved says so, and can still be raced" {
   set_time_limit(240s)
   tab = open_title()

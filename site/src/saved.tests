@@ -1,7 +1,7 @@
 // The album and Mute. Courses are in kept_courses.tests.
 import test_tabs { css, open_tab, role }
 import ./playing {
-  album_of, await_card, check_card_fits, lay_straight, score, start_night, straight_trot,
+  album_of, await_card, check_card_fits, dash_home, lay_straight, score, start_night, straight_trot,
 }
 
 with test_tabs
@@ -41,6 +41,19 @@ test "a worse result doesn't spoil the bests that another tab has saved meanwhil
     "4. Mr Mulch Has a Cold",
   ]
   expect tab.count(role(:img, "3 of 3 rosettes")) == 3
+}
+
+test "if the bests are cleared during a night, its card still leads on, but only until a reload" {
+  set_time_limit(180s)
+  tab = start_night(:third)
+  tab.store(:local, "album", none)
+  lay_straight(tab)
+  dash_home(tab)
+  tab.click("Next night")
+  expect tab.is_visible("Night 4: Mr Mulch Has a Cold")
+  tab.reload()
+  expect tab.texts(css(".night:enabled")) == ["1. Members’ Preview"]
+  expect tab.count(css("nav > :nth-child(3) .rematch:enabled")) == 1
 }
 
 test "muting lasts until the next visit" {

@@ -1,5 +1,7 @@
 import ./attempt { rematch_on }
-import ./players { entered, hands_off, homeward, laid, raced, straight, straight_course }
+import ./players {
+  well_timed_old_course, entered, hands_off, homeward, laid, raced, straight, straight_course,
+}
 import ./replay { replay }
 
 test "any course is read back as it was packed" (
@@ -52,11 +54,6 @@ test "a course that was saved by the first release still takes 23.50 s" {
   expect course.time() == 2350
   expect course.record.map(run => replay(start.game, run.steering))?.race_time() == 2350
 }
-
-// Night 1's straight course. Left was pressed a quarter of a second before the start, when that
-// earned nothing.
-const well_timed_old_course = "hdhdB2S/edjG1+9IYSBjb3Vyc2WiAtt9Yc0ZSgHgGcYEYuIAAAAAAADwv+IAAAAAAAAA"
-  + "AMDAkBniA6EC231hzRmTCWLiAAAAAAAA8D/iAAAAAAAAAACHS/vz"
 
 fn ghost_time(course: Course) -> Int? {
   rematch = raced(try rematch_on(course), hands_off)

@@ -65,6 +65,11 @@ pub fn straight_course(night: Night, steer: fn(Game) -> Vector?, id: Str = "a co
   entered(laid(night, straight, id: id), steer).course
 }
 
+// Night 1's straight course. Left was pressed a quarter of a second before the start, when that
+// earned nothing.
+pub const well_timed_old_course = "hdhdB2S/edjG1+9IYSBjb3Vyc2WiAtt9Yc0ZSgHgGcYEYuIAAAAAAADwv+IAAAAA"
+  + "AAAAAMDAkBniA6EC231hzRmTCWLiAAAAAAAA8D/iAAAAAAAAAACHS/vz"
+
 pub fn again(attempt: Attempt) -> Attempt { attempt.rematch() else panic("it has no course") }
 
 // Holds left for the first 12 seconds of night 1, and then right until the countdown.

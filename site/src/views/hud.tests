@@ -3,6 +3,7 @@ import ../playing {
   big_words, check_card_fits, follow, gauges, is_inside, lay_late, start_night, start_rematch,
   victim_place,
 }
+import ../rules/night { Night }
 
 with test_tabs
 
@@ -18,6 +19,28 @@ test "the first nose shows on the gauges and on the map" {
   expect tab.count(css(".standing")) == 17 and tab.count(css(".fallen")) == 1
   expect victim_place(tab).y == 0.0
   expect tab.attribute(css("polyline"), "points")?.starts_with("0,0 32,0 64,0 ") == true
+}
+
+test "a night begins with a hint on steering, then has five seconds of its own, and then none" {
+  set_time_limit(120s)
+  (night, own_hint) = each(
+    (Night.first, "Graze noses for speed. The beetles are at the far end →"),
+    (Night.third, "They’ve switched the ceiling fans on. Mind the draught."),
+    (Night.fourth, "The gardener can’t smell a thing, but mind his sneezes and his boots."),
+  )
+
+  tab = start_night(night)
+  tab.key_down("right")
+  for (seconds, hint) in [
+    (2, "Steer with the mouse, the arrow keys or a dragged finger."),
+    (5, own_hint),
+    (2, ""),
+  ] {
+    for _ in 0..seconds * 4 {
+      expect tab.texts(css(".hint")).join("") == hint
+      wait(250ms)
+    }
+  }
 }
 
 fn is_told_to_dash(tab: BrowserTab) -> Bool { tab.is_visible("A trot won’t get you home. Dash!") }

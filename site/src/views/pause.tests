@@ -1,5 +1,7 @@
 import test_tabs { css, role, wait }
-import ../playing { check_card_fits, gauges, player_place, shows_whole_card, start_night }
+import ../playing {
+  check_card_fits, gauges, player_place, shows_whole_card, start_night, start_rematch,
+}
 
 with test_tabs
 
@@ -27,6 +29,21 @@ test "leaving the tab pauses the night" {
   expect tab.is_visible(role(:dialog, "Paused"))
   tab.click("All nights")
   expect tab.is_visible("Start night 1")
+}
+
+test "Pause can't be tapped while a finger is steering" {
+  set_time_limit(120s)
+  tab = start_rematch()
+  tab.finger_down(css("canvas"), 300.0, 300.0)
+  tab.finger_move(css("canvas"), 200.0, 300.0)
+  wait(4s)
+  tab.finger_down("Pause", 20.0, 20.0, finger: 2)
+  tab.finger_up(finger: 2)
+  wait(1s)
+  expect tab.count(css("dialog")) == 0 and gauges(tab)[3] == "2.00 s"
+  tab.finger_up()
+  tab.tap("Pause")
+  expect tab.has_text(role(:dialog, "Paused"), "P or Esc pauses, and R restarts the rematch.")
 }
 
 test "the pause card fits a window of any shape" {

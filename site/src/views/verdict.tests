@@ -1,6 +1,7 @@
 import test_tabs { BrowserTab, becomes_true, css, role, wait }
 import ../playing {
-  await_card, check_card_fits, gauges, lay_straight, player_place, shows_whole_card, start_night,
+  await_card, check_card_fits, dash_home, gauges, lay_straight, player_place, score,
+  shows_whole_card, start_night,
 }
 
 with test_tabs
@@ -40,6 +41,28 @@ test "a straight night is raced on its own trail, won, added up and remembered" 
   tab.reload()
   expect tab.texts(css(".night:enabled")) == ["1. Members’ Preview 2,940", "2. Word Gets Round"]
   expect tab.is_visible(role(:img, "2 of 3 rosettes")) and tab.is_visible("Start night 2")
+}
+
+test "the places between first and last each have their points, and no rosette" {
+  set_time_limit(180s)
+  (trot, line) =
+    each((5s, "2nd beetle home 900"), (6s, "3rd beetle home 500"), (8s, "4th beetle home 250"))
+
+  tab = start_night(:first)
+  lay_straight(tab)
+  wait(1s + trot)
+  dash_home(tab)
+  expect tab.is_visible("Pollinated!") and tab.texts(css(".tally div")).has(line)
+  expect tab.texts(css(".prizes li")).has("Come first (missed)")
+}
+
+test "the last night's winner has a greeting of their own" {
+  set_time_limit(180s)
+  tab = start_night(:sixth)
+  lay_straight(tab)
+  dash_home(tab)
+  expect tab.is_visible("The stink of the century!")
+  expect tab.is_visible("You raced it in 23.50 s.") and score(tab) == "3,960"
 }
 
 test "on a phone that's held sideways, all of a winner's card is in view" {
