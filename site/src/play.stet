@@ -118,7 +118,7 @@ pub fn run_frame(seconds: F64, window: Vector) {
   var happenings = List<Happening>()
   @seconds_owed += seconds
   while @seconds_owed > tick_seconds / 2.0 {
-    tick_wish = if @attempt.game.stage == :hatching {
+    tick_wish = if @attempt.game.stage == :countdown {
       controls.countdown_wish(wish, @attempt.game.dash_ticks > 0)
     } else {
       wish
@@ -129,7 +129,7 @@ pub fn run_frame(seconds: F64, window: Vector) {
     ticks = @attempt.game.stage_ticks
     if ticks == 0 {
       enter_stage()
-    } else if @attempt.game.stage == :hatching and ticks % ticks_per_second == 0 {
+    } else if @attempt.game.stage == :countdown and ticks % ticks_per_second == 0 {
       sound.play_beep()
     }
   }
@@ -149,7 +149,7 @@ fn notice(take happening: Happening) {
 fn enter_stage() {
   sound.play_stage(@attempt.game)
   if @attempt.game.stage is not :over(_) { return }
-  if @attempt.tally() is not none { saved.record(@attempt) }
+  if @attempt.tally() is not none { saved.enter_score(@attempt) }
   catch_up()
   @attempt.enter_time()
   offer_course()

@@ -9,10 +9,10 @@ import ./rules/score { Album }
 live album_slot = storage.slot("album", Album {})
 pub live album = @album_slot.value
 
-pub fn record(attempt: Attempt) {
+pub fn enter_score(attempt: Attempt) {
   proved require not attempt.is_rematch
 
-  @album_slot.change(it => it.record(attempt.game))
+  @album_slot.change(it => it.enter_score(attempt.game))
 }
 
 // Each night's course has its own key, so that a spoiled one harms nothing else. They aren't slots,

@@ -100,7 +100,7 @@ pub fn play_stage(game: Game) {
   match game.stage {
     :opening => slide(:triangle, 70.0, 260.0, 1.7)
     :seeping => slide(:sawtooth, 120.0, 42.0, 0.8, volume: 0.24)
-    :hatching => play_beep()
+    :countdown => play_beep()
     :racing if game.has_flying_start => {
       slide(:sawtooth, 196.0, 1568.0, 0.35, volume: 0.1)
       slide(:triangle, 1568.0, 1568.0, 0.3, delay: 0.3)

@@ -25,7 +25,7 @@ pub fn draw_beetles(shot: Shot, game: Game) {
   race = game.race else return draw_waiting(shot, game)
 
   // As the race is being set up, the rivals scurry to their marks and the player swells into view.
-  seconds = if game.stage == :hatching { posed(seconds_of(game.stage_ticks)) } else { 9.0 }
+  seconds = if game.stage == :countdown { posed(seconds_of(game.stage_ticks)) } else { 9.0 }
   for rival in race.rivals {
     place = heap_seat(rival.breed, game).mixed(rival.place(game.trail), min(seconds, 1.0))
     draw_runner(shot, rival, place, 1.0)
@@ -35,7 +35,7 @@ pub fn draw_beetles(shot: Shot, game: Game) {
   growth = min(seconds * 1.5, 1.0)
   draw_runner(shot, race.player, place, 1.1 * growth + (growth * pi).sin())
   if race.player.tumble > 0 and not race.player.is_home() { draw_thumb(shot, race.player, place) }
-  if game.stage is :hatching | :racing and race.player.tumble == 0 { draw_marker(shot, place) }
+  if game.stage is :countdown | :racing and race.player.tumble == 0 { draw_marker(shot, place) }
 }
 
 // It's the player's own beetle, see-through in a pale light. No thumb comes to help it up.

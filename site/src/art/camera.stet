@@ -20,7 +20,7 @@ pub fn camera_for(game: Game) -> Camera {
       focus: xy(place.x + 150.0, place.y * 0.5 - 60.0),
       zoom: 1.0,
     }
-    :hatching | :racing => Camera { focus: xy(place.x - 150.0, place.y * 0.65 - 40.0), zoom: 1.25 }
+    :countdown | :racing => Camera { focus: xy(place.x - 150.0, place.y * 0.65 - 40.0), zoom: 1.25 }
   }
 }
 

@@ -34,7 +34,7 @@ pub fn draw_sausage(shot: Shot, game: Game) {
   // It hangs in the air until the beetles are found, and then it flops to the floor.
   height = match game.stage {
     :seeping => 1.0
-    :hatching => max(1.0 - 2.0 * seconds_of(game.stage_ticks), 0.0)
+    :countdown => max(1.0 - 2.0 * seconds_of(game.stage_ticks), 0.0)
     else => 0.0
   }
 

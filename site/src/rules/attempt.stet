@@ -15,8 +15,8 @@ pub type Attempt {
   pub readonly is_rematch: Bool,
   // Its way out grows until the beetles are found.
   pub readonly course: Course,
-  // The game as it was then, and how it has been steered since.
-  countdown: Frozen<Game>? = none,
+  // The game as it was when they were found, and how it has been steered since.
+  game_at_countdown: Frozen<Game>? = none,
   steering: Steering = [],
   pub readonly ghost: Ghost? = none,
   // The beetles in finishing order, as they were when the player got home.
@@ -24,9 +24,9 @@ pub type Attempt {
   pub readonly is_new_record: Bool = false,
 }
   // A course's way out leads to its countdown, and a race's steering to where the race has got to.
-  claim if @countdown is some(start) {
+  claim if @game_at_countdown is some(start) {
     identical(start.value, replayed(Game(@course.night), @course.way_out))
-      and start.stage == :hatching
+      and start.stage == :countdown
       and (@game.stage is :over(_) or identical(@game, replayed(start.value, @steering)))
       and @game.race_time() == replayed(start.value, @steering).race_time()
   } else {
@@ -37,8 +37,8 @@ pub type Attempt {
   }
   // A race has a flying start just when the player is dashing in the last of the countdown's 360
   // ticks, and that dash didn't begin before the last 60.
-  claim if @countdown is some(start) and start.stage_ticks == 0 and start.dash_ticks == 0 {
-    if @game.stage == :hatching {
+  claim if @game_at_countdown is some(start) and start.stage_ticks == 0 and start.dash_ticks == 0 {
+    if @game.stage == :countdown {
       @steering.size == @game.stage_ticks < 360
         and 0 <= @game.dash_ticks <= @steering.size
         and has_early_dash(@steering) == (@game.dash_ticks > max(@steering.size - 300, 0))
@@ -71,12 +71,12 @@ pub fn Attempt.new(night: Night, id: Str) -> Attempt {
   Attempt { game: Game(night), is_rematch: false, course: Course { id, night, way_out: [] } }
 }
 
-pub fn Attempt.has_course(self) -> Bool { @countdown is not none }
+pub fn Attempt.has_course(self) -> Bool { @game_at_countdown is not none }
 
 // Lays a course again, and starts at its countdown. It's none if the way out doesn't lead there.
 pub fn rematch_on(course: Course) -> Attempt? {
   spec laid = replayed(Game(course.night), course.way_out)
-  claim (result is not none) == (laid.stage == :hatching)
+  claim (result is not none) == (laid.stage == :countdown)
   claim if result is some(again) {
     again.is_rematch and identical(again.course, course) and identical(again.game, laid)
   }
@@ -94,7 +94,7 @@ pub fn rematch_on(course: Course) -> Attempt? {
   }
 
   start = replay(Game(course.night), course.way_out)
-  if start.stage == :hatching { rematch_from(course, Frozen.of(start)) } else { none }
+  if start.stage == :countdown { rematch_from(course, Frozen.of(start)) } else { none }
 }
 
 // The same for this attempt's course, without the wait. It's none until the beetles are found.
@@ -102,15 +102,15 @@ pub fn Attempt.rematch(self) -> Attempt? {
   claim (result is not none) == @has_course()
   claim if result is not none { identical(result, rematch_on(@course)) }
 
-  rematch_from(@course, try @countdown)
+  rematch_from(@course, try @game_at_countdown)
 }
 
 fn rematch_from(course: Course, start: Frozen<Game>) -> Attempt {
   proved require identical(start.value, replayed(Game(course.night), course.way_out))
-  proved require start.stage == :hatching
+  proved require start.stage == :countdown
 
   ghost = course.record.map(best => Ghost(start, best.steering))
-  Attempt { game: start.value, is_rematch: true, course, countdown: start, ghost }
+  Attempt { game: start.value, is_rematch: true, course, game_at_countdown: start, ghost }
 }
 
 // Plays one tick, and returns what happened in it.
@@ -121,15 +121,17 @@ pub fn Attempt.advance(edit self, wish: Vector?) -> List<Happening> {
   claim identical(@course, Course { ..old @course, way_out: @course.way_out })
 
   // A rematch goes back to the very tick when the beetles were found.
-  claim if old @countdown is none and old @game.stage == :seeping and @game.stage == :hatching {
-    @countdown is some(start)
+  claim if old @game_at_countdown is none
+      and old @game.stage == :seeping
+      and @game.stage == :countdown {
+    @game_at_countdown is some(start)
       and identical(start.value, @game)
       and start.stage_ticks == 0
       and start.dash_ticks == 0
   }
 
-  claim if old @countdown is not none {
-    identical(@countdown, old @countdown) and identical(@course, old @course)
+  claim if old @game_at_countdown is not none {
+    identical(@game_at_countdown, old @game_at_countdown) and identical(@course, old @course)
   }
 
   // The ghost keeps step with the player, until its run is over.
@@ -145,9 +147,9 @@ pub fn Attempt.advance(edit self, wish: Vector?) -> List<Happening> {
   if edit @ghost is some(ghost) { ghost.advance() }
   if @game.stage is :over(_) { return play_tick(edit @game, wish) }
   happenings = play_tick(edit @game, wish)
-  if @countdown is none {
+  if @game_at_countdown is none {
     @course.way_out.push(wish)
-    if @game.stage == :hatching { @countdown = Frozen.of(@game) }
+    if @game.stage == :countdown { @game_at_countdown = Frozen.of(@game) }
   } else {
     @steering.push(wish)
   }

@@ -9,7 +9,7 @@ test "a rematch starts just as the first race did, and the same steering ends it
   first = raced(start, careful)
   rematch = each(first.rematch(), rematch_on(first.course)) else panic("there's a course")
   expect rematch.is_rematch and not first.is_rematch
-  expect rematch.game == start.game and start.game.stage == :hatching
+  expect rematch.game == start.game and start.game.stage == :countdown
   expect raced(rematch, careful).game == first.game
 }
 

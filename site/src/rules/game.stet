@@ -10,7 +10,7 @@ import ./trail { Trail, step_cm }
 import ./vector { Vector }
 
 pub const opening_ticks = 2 * ticks_per_second
-pub const hatching_ticks = 3 * ticks_per_second
+pub const countdown_ticks = 3 * ticks_per_second
 
 // A dash that begins this near the countdown's end makes a flying start.
 const flying_start_ticks = ticks_per_second / 2
@@ -19,7 +19,7 @@ const flying_start_ticks = ticks_per_second / 2
 const leeway_ticks = 4 * ticks_per_second
 
 pub type Ending = home(position: Int) | collapsed | snapped
-pub type Stage = opening | seeping | hatching | racing | over(Ending)
+pub type Stage = opening | seeping | countdown | racing | over(Ending)
 
 pub type Game {
   pub readonly night: Night,
@@ -39,9 +39,9 @@ pub type Game {
   pub readonly has_flying_start: Bool = false,
 }
   // Once the beetles are found, there's a race.
-  claim if @stage is :hatching | :racing | :over(:home(_)) { @race is not none }
+  claim if @stage is :countdown | :racing | :over(:home(_)) { @race is not none }
   // Nobody has a flying start before the race starts.
-  claim if @stage is :opening | :seeping | :hatching { not @has_flying_start }
+  claim if @stage is :opening | :seeping | :countdown { not @has_flying_start }
   // What's held on the way out counts for nothing in the countdown.
   claim if @stage is :opening | :seeping { @dash_ticks == 0 }
   // Everyone who faints lies on the trail.
@@ -78,7 +78,7 @@ pub fn Game.race_time(self) -> Int? {
 // The player is an upright beetle, and could trot the rest of the way before the bloom collapses.
 pub spec fn can_trot_home(game: Game) -> Bool {
   race = game.race else return false
-  (game.stage == :hatching or game.stage == :racing)
+  (game.stage == :countdown or game.stage == :racing)
     and race.player.tumble == 0
     and race.player.to_go <= trot * game.bloom
 }
@@ -141,7 +141,7 @@ pub fn Game.advance(edit self, wish: Vector?, edit happenings: List<Happening>) 
 
   // The course can always be finished. Every race begins with time to trot home, a beetle that
   // isn't steered keeps that until it's there, and no beetle is ever stuck.
-  claim if old @stage == :seeping and @stage == :hatching { can_trot_home(self) }
+  claim if old @stage == :seeping and @stage == :countdown { can_trot_home(self) }
   claim if can_trot_home(old self) and wish is none {
     can_trot_home(self) or @stage is :over(:home(_))
   }
@@ -149,19 +149,19 @@ pub fn Game.advance(edit self, wish: Vector?, edit happenings: List<Happening>) 
   claim if old @stage == :racing { to_go(self) <= max(to_go(old self) - crawl, 0) }
 
   // The race is the whole length of the trail, and nobody is home until they've run it.
-  claim if old @stage == :seeping and @stage == :hatching {
+  claim if old @stage == :seeping and @stage == :countdown {
     to_go(self) == (@trail.points.size - 1) * step_cm * hairs_per_cm
   }
 
   // No stretch of it is skipped: the player waits for the start, and then goes at most 10 cm a
   // tick.
-  claim if old @stage == :hatching and not @has_flying_start { identical(@race, old @race) }
+  claim if old @stage == :countdown and not @has_flying_start { identical(@race, old @race) }
   claim if old @stage == :racing { to_go(self) >= to_go(old self) - 10 * hairs_per_cm }
 
   // In the countdown, a dash lasts until it's let go. One that has lasted for no more than half a
   // second when the countdown ends is a flying start.
   claim @dash_ticks
-    == if old @stage != :hatching {
+    == if old @stage != :countdown {
       old @dash_ticks
     } else if is_dash(wish) or (wish is not none and old @dash_ticks > 0) {
       old @dash_ticks + 1
@@ -170,7 +170,7 @@ pub fn Game.advance(edit self, wish: Vector?, edit happenings: List<Happening>) 
     }
 
   claim @has_flying_start
-    == if old @stage == :hatching and @stage == :racing {
+    == if old @stage == :countdown and @stage == :racing {
       is_dash(wish) and @dash_ticks <= 60
     } else {
       old @has_flying_start
@@ -179,19 +179,19 @@ pub fn Game.advance(edit self, wish: Vector?, edit happenings: List<Happening>) 
   // A flying start puts the player at the road's top speed, and changes nothing else in the race.
   claim if @has_flying_start != old @has_flying_start {
     speed = (290.0 + @trail.lump.width() * 1.2) * (old @race?.player.pace else 0.0)
-    old @stage == :hatching
+    old @stage == :countdown
       and @stage == :racing
       and old @race is some(before)
       and identical(@race, some(Race { ..before, player: Beetle { ..before.player, speed } }))
   }
 
-  claim if @stage == :racing { old @stage is :hatching | :racing }
+  claim if @stage == :racing { old @stage is :countdown | :racing }
   claim if @stage is :over(:home(_)) and @stage != old @stage {
     old @stage == :racing and to_go(self) == 0
   }
 
   // The rivals are tonight's, and they keep running for as long as the player does.
-  claim if old @stage == :seeping and @stage == :hatching {
+  claim if old @stage == :seeping and @stage == :countdown {
     @race is some(race) and identical(race, Race(@trail, @night))
   }
 
@@ -205,7 +205,7 @@ pub fn Game.advance(edit self, wish: Vector?, edit happenings: List<Happening>) 
   }
 
   // The clocks start from nothing, and the player's counts each tick of the race and no other.
-  claim if old @stage == :seeping and @stage == :hatching and @race is some(race) {
+  claim if old @stage == :seeping and @stage == :countdown and @race is some(race) {
     race.player.ticks == 0 and every rival in race.rivals { rival.ticks == 0 }
   }
 
@@ -230,8 +230,8 @@ pub fn Game.advance(edit self, wish: Vector?, edit happenings: List<Happening>) 
     @stage == (if old @stage_ticks + 1 < 2 * ticks_per_second { :opening } else { :seeping })
   }
 
-  claim if old @stage == :hatching {
-    @stage == (if old @stage_ticks + 1 < 3 * ticks_per_second { :hatching } else { :racing })
+  claim if old @stage == :countdown {
+    @stage == (if old @stage_ticks + 1 < 3 * ticks_per_second { :countdown } else { :racing })
   }
 
   // The bloom's own time runs only while the player can steer, and a reprieve is kept apart from
@@ -240,14 +240,14 @@ pub fn Game.advance(edit self, wish: Vector?, edit happenings: List<Happening>) 
     == old @bloom - old @reprieve - (if old @stage is :seeping | :racing { 1 } else { 0 })
 
   // Every race begins with four seconds more than a trot needs.
-  claim if old @stage == :seeping and @stage == :hatching {
+  claim if old @stage == :seeping and @stage == :countdown {
     to_go(self) <= trot * (@bloom - 4 * ticks_per_second)
   }
 
   // A reprieve is only given then, and isn't a tick longer than that takes.
   claim if @reprieve != old @reprieve {
     old @stage == :seeping
-      and @stage == :hatching
+      and @stage == :countdown
       and @reprieve > old @reprieve
       and to_go(self) > trot * (@bloom - 1 - 4 * ticks_per_second)
   }
@@ -261,14 +261,14 @@ pub fn Game.advance(edit self, wish: Vector?, edit happenings: List<Happening>) 
     match @stage {
       :over(:collapsed) => @bloom <= 0
       :over(:snapped) => @trail.lump.steps_left() <= 0 or not can_reach_beetles(self)
-      :hatching => @trail.tip().x >= @house.garden.length
+      :countdown => @trail.tip().x >= @house.garden.length
       else => true
     }
   }
 
   // Nobody is left steering a stink that has reached the beetles, or is too thin to get there.
   claim if old @stage == :seeping and old @trail.tip().x < @house.garden.length <= @trail.tip().x {
-    @stage == :hatching
+    @stage == :countdown
   }
 
   claim if old @stage == :seeping and @stage == :seeping { can_reach_beetles(self) }
@@ -278,7 +278,7 @@ pub fn Game.advance(edit self, wish: Vector?, edit happenings: List<Happening>) 
   match @stage {
     :opening => if @stage_ticks >= opening_ticks { @begin(:seeping) }
     :seeping => @seep(wish, edit happenings)
-    :hatching => @count_down(wish)
+    :countdown => @count_down(wish)
     :racing => @run_race(wish, edit happenings)
     :over(:home(_)) => if edit @race is some(race) {
       race.move_rivals(@trail, edit @house, edit happenings)
@@ -288,8 +288,8 @@ pub fn Game.advance(edit self, wish: Vector?, edit happenings: List<Happening>) 
 }
 
 fn Game.begin(edit self, stage: Stage) {
-  proved require if stage is :hatching | :racing | :over(:home(_)) { @race is not none }
-  proved require if stage is :opening | :seeping | :hatching { not @has_flying_start }
+  proved require if stage is :countdown | :racing | :over(:home(_)) { @race is not none }
+  proved require if stage is :opening | :seeping | :countdown { not @has_flying_start }
   proved require if stage is :opening | :seeping { @dash_ticks == 0 }
 
   @stage = stage
@@ -301,14 +301,14 @@ fn Game.seep(edit self, wish: Vector?, edit happenings: List<Happening>) {
 
   @bloom -= 1
   match @outing.advance(edit @trail, edit @house, wish, edit happenings) {
-    :found_beetles => @hatch()
+    :found_beetles => @begin_countdown()
     :snapped => @begin(:over(:snapped))
     :searching => if @bloom <= 0 { @begin(:over(:collapsed)) }
   }
 }
 
 // With beetles on the way, a flagging bloom holds on for a little longer than a trot home takes.
-fn Game.hatch(edit self) {
+fn Game.begin_countdown(edit self) {
   proved require @stage == :seeping
 
   race = Race(@trail, @night)
@@ -316,12 +316,12 @@ fn Game.hatch(edit self) {
   @reprieve += shortfall
   @bloom += shortfall
   @race = race
-  @begin(:hatching)
+  @begin(:countdown)
 }
 
 // A wish of zero is a hold that points nowhere. It isn't dashing, but it doesn't end a dash.
 fn Game.count_down(edit self, wish: Vector?) {
-  proved require @stage == :hatching
+  proved require @stage == :countdown
 
   is_dashing = wish is some(aim) and aim != Vector {}
   @dash_ticks = if is_dashing or (wish is not none and @dash_ticks > 0) {
@@ -330,7 +330,7 @@ fn Game.count_down(edit self, wish: Vector?) {
     0
   }
 
-  if @stage_ticks < hatching_ticks { return }
+  if @stage_ticks < countdown_ticks { return }
   @begin(:racing)
   @has_flying_start = is_dashing and @dash_ticks <= flying_start_ticks
   if @has_flying_start and edit @race is some(race) { race.player.launch(@trail) }

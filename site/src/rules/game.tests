@@ -31,7 +31,7 @@ test "any scribble that reaches the beetles is kept, and can be trotted home" (
   }
 
   go_out(edit game, straight)
-  expect game.stage == :hatching
+  expect game.stage == :countdown
   (route, fallen) = (copy game.trail.points, copy game.house.crowd.fallen)
   come_home(edit game, hands_off)
   expect game.stage is :over(:home(_))
@@ -65,7 +65,7 @@ test "every beetle retraces where the stink was seen, however wildly both are st
     if game.stage == :seeping { seen.push(game.place()) }
   }
 
-  expect game.stage == :hatching
+  expect game.stage == :countdown
   route = copy game.trail.points
   for i in 1..route.size { expect route[i - 1].distance_to(route[i]).is_near(8.0, 1e-9) }
   expect seen.all(place => route.any(point => point.distance_to(place) <= 4.001))
@@ -110,7 +110,7 @@ test "a stink that feeds every nose and then wanders snaps" {
 test "a late stink is given time to trot home, but not to keep falling off" {
   var game = Game(:first)
   go_out(edit game, it => if it.seconds_left() > 24 { in_circles(it) } else { straight(it) })
-  expect game.stage == :hatching and game.seconds_left() > 30
+  expect game.stage == :countdown and game.seconds_left() > 30
   (wish, ending) = each<(Vector?, Ending)>((none, :home(5)), (xy(0, 1), :collapsed))
   come_home(edit game, _ => wish)
   expect game.stage == :over(ending)
@@ -118,7 +118,7 @@ test "a late stink is given time to trot home, but not to keep falling off" {
 
 test "a late stink's four seconds pay for three falls, and earn it nothing" {
   var game = late_stink()
-  expect game.stage == :hatching and game.seconds_left() == 38
+  expect game.stage == :countdown and game.seconds_left() == 38
   fall_off(edit game, each(0..=3))
   come_home(edit game, hands_off)
   expect game.stage == :over(:home(5))
@@ -152,7 +152,7 @@ test "on a road of any width, no beetle walks over a belly" {
     if is_too_fat and it.place().x > F64(night.hall - 500) { xy(-1, 0.1) } else { greedy(it) }
   })
 
-  expect game.stage == :hatching and game.trail.lump.width() <= width
+  expect game.stage == :countdown and game.trail.lump.width() <= width
   expect game.house.crowd.fallen.size >= night.quota
   while game.stage is not :over(_) {
     hold(edit game, careful(game), 3)

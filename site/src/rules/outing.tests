@@ -6,7 +6,7 @@ import ./lump { Lump }
 import ./vector { xy }
 import ./visitor { Visitor, Who }
 
-data Run {
+data Hall {
   outing: Outing = Outing {},
   trail: Trail,
   house: Glasshouse,
@@ -14,23 +14,23 @@ data Run {
 }
 
 // A hall with no beds, and with these people's noses on the straight line out of the flower.
-fn hall_with(people: [Who], crumbs: Int = 48_000_000) -> Run {
+fn hall_with(people: [Who], crumbs: Int = 48_000_000) -> Hall {
   queue = List.filled_by(people.size, i => {
     Visitor { ticket: i, who: people[i], place: xy(300.0 + 200.0 * F64(i), people[i].height) }
   })
 
   var house = Glasshouse { ..Glasshouse(:first), props: park_prams(queue), crowd: Crowd(queue) }
   house.garden.beds = []
-  Run { trail: Trail(Lump(crumbs, 1_000_000)), house }
+  Hall { trail: Trail(Lump(crumbs, 1_000_000)), house }
 }
 
-fn Run.move_visitor(edit self, ticket: Int, shift: Vector) {
+fn Hall.move_visitor(edit self, ticket: Int, shift: Vector) {
   var queue = copy @house.crowd.standing
   queue[ticket].place += shift
   @house.crowd = Crowd(queue)
 }
 
-fn Run.drift(edit self, seconds: Int, wish: Vector? = Vector { x: 1.0 }) -> Progress {
+fn Hall.drift(edit self, seconds: Int, wish: Vector? = Vector { x: 1.0 }) -> Progress {
   for _ in 0..seconds * ticks_per_second {
     @house.advance(edit @happenings)
     progress = @outing.advance(edit @trail, edit @house, wish, edit @happenings)
@@ -41,9 +41,9 @@ fn Run.drift(edit self, seconds: Int, wish: Vector? = Vector { x: 1.0 }) -> Prog
 }
 
 test "an untouched stink finds the beetles with the widest road" {
-  var run = hall_with([])
-  expect run.drift(30) == :found_beetles
-  expect run.trail.length() == 4000.0 and run.trail.lump.width() == 96.0
+  var hall = hall_with([])
+  expect hall.drift(30) == :found_beetles
+  expect hall.trail.length() == 4000.0 and hall.trail.lump.width() == 96.0
 }
 
 test "each nose gives a burst of speed, loses a hat, and takes 2 cm off the road" {
@@ -59,78 +59,80 @@ test "each nose gives a burst of speed, loses a hat, and takes 2 cm off the road
 }
 
 test "a pram stays put until its nanny faints" {
-  var run = hall_with([:nanny])
-  _ = run.drift(1)
-  expect run.house.props[0].rolled == 0.0
-  _ = run.drift(5)
-  expect run.house.props[0].rolled > 600.0
-  expect run.happenings.count(it => it is :pram_loose(_)) == 1
+  var hall = hall_with([:nanny])
+  _ = hall.drift(1)
+  expect hall.house.props[0].rolled == 0.0
+  _ = hall.drift(5)
+  expect hall.house.props[0].rolled > 600.0
+  expect hall.happenings.count(it => it is :pram_loose(_)) == 1
 }
 
 test "a nanny lets go of her own pram, and no other" {
-  var run = hall_with([:nanny, :nanny])
-  run.move_visitor(0, xy(0, 250))
-  _ = run.drift(3)
-  expect run.house.props[..2].map(pram => pram.is_rolling()) == [false, true]
+  var hall = hall_with([:nanny, :nanny])
+  hall.move_visitor(0, xy(0, 250))
+  _ = hall.drift(3)
+  expect hall.house.props[..2].map(pram => pram.is_rolling()) == [false, true]
 }
 
 test "a chain is broken by a gap in the queue, and the longest is remembered" {
-  var run = hall_with(List.filled(5, Who.vicar))
+  var hall = hall_with(List.filled(5, Who.vicar))
 
   // A burst covers 4 m in the 1.6 seconds that are allowed. These gaps are 2, 3.8, 4.2 and 2 m.
-  run.move_visitor(2, xy(180, 0))
-  run.move_visitor(3, xy(400, 0))
-  run.move_visitor(4, xy(400, 0))
-  _ = run.drift(10)
+  hall.move_visitor(2, xy(180, 0))
+  hall.move_visitor(3, xy(400, 0))
+  hall.move_visitor(4, xy(400, 0))
+  _ = hall.drift(10)
   chains =
-    run.happenings.filter_map(it => if it is :fainted(_, chain) { some(chain) } else { none })
-  expect chains == [1, 2, 3, 1, 2] and run.outing.longest_chain == 3
+    hall.happenings.filter_map(it => if it is :fainted(_, chain) { some(chain) } else { none })
+  expect chains == [1, 2, 3, 1, 2] and hall.outing.longest_chain == 3
 }
 
 test "the stink elbows aside someone whose nose it misses" {
-  var run = hall_with([])
-  run.house.crowd = Crowd([Visitor { ticket: 0, who: :vicar, place: xy(300, 20) }])
-  _ = run.drift(3)
-  expect run.house.crowd.standing[0].place.y < 0.0
+  var hall = hall_with([])
+  hall.house.crowd = Crowd([Visitor { ticket: 0, who: :vicar, place: xy(300, 20) }])
+  _ = hall.drift(3)
+  expect hall.house.crowd.standing[0].place.y < 0.0
 }
 
 test "a lump that's just enough for the hall gets there, and one crumb less snaps at once" {
   (crumbs, ending, length) =
     each((12_000_000, Progress.found_beetles, 4000.0), (11_999_999, :snapped, 8.0))
-  var run = hall_with([], crumbs: crumbs)
-  expect run.drift(30) == ending and run.trail.length() == length
+  var hall = hall_with([], crumbs: crumbs)
+  expect hall.drift(30) == ending and hall.trail.length() == length
 }
 
 test "a stink with no pinch to spare goes unnoticed" {
-  var run = hall_with([:vicar], crumbs: 1_200_000)
-  expect width_in_prospect(run.trail, run.house) == 2.4
-  run.house.garden.length = 400.0
-  expect run.drift(30) == :found_beetles
-  expect run.trail.length() == 400.0 and run.house.crowd.fallen.is_empty()
+  var hall = hall_with([:vicar], crumbs: 1_200_000)
+  expect width_in_prospect(hall.trail, hall.house) == 2.4
+  hall.house.garden.length = 400.0
+  expect hall.drift(30) == :found_beetles
+  expect hall.trail.length() == 400.0 and hall.house.crowd.fallen.is_empty()
 }
 
 test "the gardener notices nothing, even with the stink up his nose" {
-  var run = hall_with([])
+  var hall = hall_with([])
   gardener = Gardener { beat: 250.0 }
-  run.house.gardener = gardener
-  _ = run.drift(1)
-  expect run.trail.tip().distance_to(gardener.nose(run.house.tick)) < 70.0
-  _ = run.drift(1)
-  expect run.trail.lump.pinched == 0 and run.outing.stink.burst == 0.0 and run.happenings.is_empty()
+  hall.house.gardener = gardener
+  _ = hall.drift(1)
+  expect hall.trail.tip().distance_to(gardener.nose(hall.house.tick)) < 70.0
+  _ = hall.drift(1)
+  expect hall.trail.lump.pinched == 0
+    and hall.outing.stink.burst == 0.0
+    and hall.happenings.is_empty()
 }
 
 test "the gardener's sneeze blows the stink off its line" {
-  var run = hall_with([])
-  run.house.gardener = Gardener { beat: 600.0 }
-  _ = run.drift(4)
-  expect run.happenings.count(it => it is :sneezed(_)) == 1
-  expect run.trail.tip().y < -30.0
+  var hall = hall_with([])
+  hall.house.gardener = Gardener { beat: 600.0 }
+  _ = hall.drift(4)
+  expect hall.happenings.count(it => it is :sneezed(_)) == 1
+  expect hall.trail.tip().y < -30.0
 }
 
 test "a fan blows the stink off its line the way that it spins, steered or not" {
   spin = each(1.0, -1.0)
-  var run = hall_with([])
-  run.house.garden.fans = [Fan { center: xy(560, 0), spin }]
-  _ = run.drift(3, wish: each<Vector?>(xy(1, 0), none))
-  expect run.trail.tip().y * spin < -60.0
+  var hall = hall_with([])
+  hall.house.garden.fans = [Fan { center: xy(560, 0), spin }]
+  _ = hall.drift(3, wish: each<Vector?>(xy(1, 0), none))
+  expect hall.trail.tip().y * spin < -60.0
 }

@@ -4,7 +4,7 @@ import bytes { Bytes }
 import codec
 import crc
 import ./course { Course, Run }
-import ./game { hatching_ticks }
+import ./game { countdown_ticks }
 import ./night { Night }
 import ./replay { Steering }
 import ./vector { Vector, xy }
@@ -46,7 +46,7 @@ pub fn unpack(text: Str, night: Night) -> Course? {
 
   // An older run's countdown earned nothing, and mustn't earn its ghost a flying start now.
   if parcel.run.first() != flying_start_mark {
-    record.steering[..min(hatching_ticks, record.steering.size)].fill(none)
+    record.steering[..min(countdown_ticks, record.steering.size)].fill(none)
   }
 
   Course { id: parcel.id, night, way_out: steering_of(parcel.way_out), record }

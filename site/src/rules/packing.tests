@@ -69,7 +69,7 @@ test "a record from before flying starts isn't given one, even once it has been 
 test "a record that's steered like that now keeps its flying start" {
   won = entered(
     laid(:first, straight),
-    game => if game.stage == :hatching and game.stage_ticks < 330 { none } else { homeward(game) },
+    game => if game.stage == :countdown and game.stage_ticks < 330 { none } else { homeward(game) },
   )
 
   course = unpack(pack(won.course), :first) else panic("it can't be read")

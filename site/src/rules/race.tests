@@ -6,7 +6,7 @@ import ./vector { xy }
 import ./visitor { Visitor, Who }
 
 // It's 16 m long and 90 cm wide.
-fn straight() -> Trail {
+fn straight_road() -> Trail {
   var trail = Trail(Lump(18_000_000, 1))
   for _ in 1..200 { _ = trail.extend(0.0) }
   trail
@@ -16,7 +16,7 @@ fn tidy_house() -> Glasshouse { Glasshouse { ..Glasshouse(:first), props: [] } }
 
 // Dashes home alone, and returns how many ticks that took and what happened.
 fn dash_through(edit house: Glasshouse) -> (Int, List<Happening>) {
-  trail = straight()
+  trail = straight_road()
   var race = Race { player: Beetle(:you, trail), rivals: [] }
   var ticks = 0, happenings = List<Happening>()
   while not race.player.is_home() {
@@ -57,7 +57,7 @@ test "every belly on the road gives one bounce and saves time, whoever's it is" 
 }
 
 test "a belly is a ramp for every rival, and for a beetle that's only trotting" {
-  trail = straight()
+  trail = straight_road()
   var house = strewn_with([:nanny]), race = Race(trail, :first), happenings = List<Happening>()
   while not race.player.is_home() {
     race.move_player(trail, edit house, none, edit happenings)
@@ -100,7 +100,7 @@ test "the gardener's boots cost time too" {
 
 test "a fan blows a dashing beetle across the road, but not a trotting one" {
   (spin, wish) = (each(1.0, -1.0), each<Vector?>(xy(-1, 0), none))
-  trail = straight()
+  trail = straight_road()
   var house = tidy_house(), race = Race(trail, :first), happenings = List<Happening>()
   house.garden.fans = [Fan { center: xy(800, 0), spin }]
   while race.player.distance() > 850.0 {
@@ -112,7 +112,7 @@ test "a fan blows a dashing beetle across the road, but not a trotting one" {
 }
 
 test "the player starts last, and moves up for each rival that's passed" {
-  var race = Race(straight(), :first)
+  var race = Race(straight_road(), :first)
   expect race.position() == 5
   race.player.to_go = race.rivals[1].to_go - 1
   expect race.position() == 3
@@ -123,7 +123,7 @@ test "the player starts last, and moves up for each rival that's passed" {
 
 // The tick on which each rival gets home along a clear road.
 fn rivals_times(night: Night) -> List<Int> {
-  trail = straight()
+  trail = straight_road()
   var house = tidy_house(), race = Race(trail, night), happenings = List<Happening>()
   var times = List.filled(race.rivals.size, 0)
   while race.rivals.any(rival => not rival.is_home()) {
@@ -148,13 +148,14 @@ test "on a clear road, a dash beats every rival and a trot beats none" {
 }
 
 test "beetles that are side by side push each other apart" {
-  var left = Beetle(:you, straight(), lane: -5.0), right = Beetle(:sexton, straight(), lane: 5.0)
+  var left = Beetle(:you, straight_road(), lane: -5.0)
+  var right = Beetle(:sexton, straight_road(), lane: 5.0)
   jostle(edit left, edit right)
   expect left.lane < -5.0 and right.lane > 5.0
 }
 
 test "in a race, a rival shoulders the player and the other rivals" {
-  trail = straight()
+  trail = straight_road()
   var house = tidy_house(), happenings = List<Happening>()
   var race = Race {
     player: Beetle(:you, trail, lane: -5.0),
@@ -178,7 +179,7 @@ test "the standings go by time, then by distance, and in a dead heat by name" {
 
   runners = Breed.all.map(breed => {
     (to_go, ticks) = figures[Int(breed)]
-    Beetle { ..Beetle(breed, straight()), to_go, ticks }
+    Beetle { ..Beetle(breed, straight_road()), to_go, ticks }
   })
 
   race = Race { player: runners[0], rivals: runners[1..] }

@@ -91,7 +91,7 @@ pub fn Album.best(self, night: Night) -> Honors { @nights.get(night.name) else H
 
 // Enters a night's result, if it has one. It takes the whole game, so that a result can't be filed
 // under another night.
-pub fn Album.record(edit self, game: Game) {
+pub fn Album.enter_score(edit self, game: Game) {
   spec before = old @best(game.night)
   claim if tally_of(game) is some(tally) {
     after = @best(game.night)

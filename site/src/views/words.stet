@@ -1,6 +1,6 @@
 // What the page says about the state of play.
 import ../rules/beetle { trot }
-import ../rules/game { Game, can_trot_home, hatching_ticks }
+import ../rules/game { Game, can_trot_home, countdown_ticks }
 import ../rules/lump { crumbs_per_cm, thinnest }
 import ../rules/outing { width_in_prospect }
 import ../rules/ticks { ticks_per_second }
@@ -42,7 +42,7 @@ pub fn headline(game: Game) -> Text {
   seconds = game.stage_ticks / ticks_per_second
   match game.stage {
     :opening => "Night {game.night.number()}: {game.night.title}"
-    :hatching => "You’re a beetle! {hatching_ticks / ticks_per_second - seconds}"
+    :countdown => "You’re a beetle! {countdown_ticks / ticks_per_second - seconds}"
     :racing if seconds == 0 => if game.has_flying_start { "Flying start!" } else { "Scuttle!" }
     :seeping | :racing | :over(_) => ""
   }
@@ -76,7 +76,7 @@ pub fn hint(game: Game) -> Text {
     :racing if must_dash(game) => "A trot won’t get you home. Dash!"
     :racing if (game.race?.player.tumble else 0) > 0 =>
       "Over the edge! Steer along the arrows, or let go for the bends."
-    :hatching => "Start dashing just before “Scuttle!” for a flying start. {how_to_dash}"
+    :countdown => "Start dashing just before “Scuttle!” for a flying start. {how_to_dash}"
     :racing if is_early => how_to_dash
     else => ""
   }

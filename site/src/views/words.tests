@@ -14,7 +14,7 @@ test "a stink is warned while it can still reach the beetles" {
 
   expect hint(game) == "You’ll snap at 24 cm. Make for the beetles!"
   go_out(edit game, _ => xy(1, 0))
-  expect game.stage == :hatching and headline(game) == "You’re a beetle! 3"
+  expect game.stage == :countdown and headline(game) == "You’re a beetle! 3"
 }
 
 test "a stink that turns back from the far end snaps at the 24 cm that it was warned of" {
@@ -96,7 +96,7 @@ test "however a race has gone, letting go gets an upright beetle home unless it'
   var game = Game(night)
   hold(edit game, xy(-1, 0), 20 * ticks_per_second)
   go_out(edit game, greedy)
-  expect game.stage == :hatching and not is_told_to_dash(game)
+  expect game.stage == :countdown and not is_told_to_dash(game)
   fall_off(edit game, falls % 12)
   for _ in 0..dashes % 40 { hold(edit game, careful(game), 15) }
   while game.stage == :racing and is_on_its_back(game) { hold(edit game, none, 1) }
