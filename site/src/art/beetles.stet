@@ -24,18 +24,23 @@ const chitin = "#2a1e2e"
 pub fn draw_beetles(shot: Shot, game: Game) {
   race = game.race else return draw_waiting(shot, game)
 
-  // As the race is being set up, the rivals scurry to their marks and the player swells into view.
-  seconds = if game.stage == :countdown { posed(seconds_of(game.stage_ticks)) } else { 9.0 }
+  readiness = readiness_of(game)
   for rival in race.rivals {
-    place = heap_seat(rival.breed, game).mixed(rival.place(game.trail), min(seconds, 1.0))
+    place = heap_seat(rival.breed, game).mixed(rival.place(game.trail), readiness)
     draw_runner(shot, rival, place, 1.0)
   }
 
   place = race.player.place(game.trail)
-  growth = min(seconds * 1.5, 1.0)
+  growth = min(readiness * 1.5, 1.0)
   draw_runner(shot, race.player, place, 1.1 * growth + (growth * pi).sin())
   if race.player.tumble > 0 and not race.player.is_home() { draw_thumb(shot, race.player, place) }
   if game.stage is :countdown | :racing and race.player.tumble == 0 { draw_marker(shot, place) }
+}
+
+// It goes from 0 to 1 in the countdown's first second, while the rivals scurry to their marks and
+// the player swells into view.
+fn readiness_of(game: Game) -> F64 {
+  if game.stage == :countdown { min(posed(seconds_of(game.stage_ticks)), 1.0) } else { 1.0 }
 }
 
 // It's the player's own beetle, see-through in a pale light. No thumb comes to help it up.

@@ -7,12 +7,15 @@ import ./clay { Clay, Pen }
 // The puppets are only posed this often, though the camera and the player move smoothly.
 const poses_per_second = 12.0
 
+// A model that boils is modelled this many times.
+const versions = 3
+
 // `reach` is from the middle of the picture to its corner, in centimeters, and `time` is in
 // seconds.
 pub data Shot { pen: Pen, center: Vector, reach: Vector, time: F64 }
 
-// The room that a model needs around its origin. One that `boils` is modelled three times, and the
-// copies take turns, which gives the wobble of handmade animation.
+// The room that a model needs around its origin. If it `boils`, its versions take turns, which
+// gives the wobble of handmade animation.
 pub data Mold {
   left: F64,
   top: F64,
@@ -55,12 +58,19 @@ pub fn Shot.at(
   @pen.restore()
 }
 
-// Draws a model at the origin. `name` has to say everything that `sculpt` depends on.
+// Draws a model at the origin. `name` has to say everything that `sculpt` depends on, and it also
+// decides the model's dents and nudges (see `luck_for`).
 pub fn Shot.model(self, name: Str, mold: Mold, sculpt: fn(edit Clay)) {
-  version = if mold.boils { (@time * 6.0).to_int_clamped() % 3 } else { 0 }
+  version = if mold.boils { (@time * 6.0).to_int_clamped() % versions } else { 0 }
   sprite = sprite_of(name, version, mold, sculpt)
   @pen.draw_image(sprite, mold.left, mold.top, mold.right - mold.left, mold.bottom - mold.top)
 }
+
+// A model has to come out the same each time that it's made, as after a graphics restart, yet
+// unlike its other versions and most other models. Its name's length does that without a seed to
+// choose for each. The price is that a longer or shorter name gives it other dents, so look at the
+// picture after renaming a model, or a case that's in its name, such as a visitor or a pose.
+fn luck_for(name: Str, version: Int) -> random.Rng { random.new(version + versions * name.size) }
 
 fn sprite_of(name: Str, version: Int, mold: Mold, sculpt: fn(edit Clay)) -> HTMLCanvasElement {
   label = "{name} {version}"
@@ -72,7 +82,7 @@ fn sprite_of(name: Str, version: Int, mold: Mold, sculpt: fn(edit Clay)) -> HTML
   pen = sprite.get_context("2d") else return sprite
   pen.scale(mold.pixels, mold.pixels)
   pen.translate(-mold.left, -mold.top)
-  var clay = Clay { pen, pixels: mold.pixels, luck: random.new(version + 3 * name.size) }
+  var clay = Clay { pen, pixels: mold.pixels, luck: luck_for(name, version) }
   sculpt(edit clay)
   @cupboard[label] = sprite
 

@@ -38,6 +38,7 @@ pub type Game {
   pub readonly dash_ticks: Int = 0,
   pub readonly has_flying_start: Bool = false,
 }
+  claim @stage_ticks >= 0
   // Once the beetles are found, there's a race.
   claim if @stage is :countdown | :racing | :over(:home(_)) { @race is not none }
   // Nobody has a flying start before the race starts.

@@ -35,7 +35,7 @@ pub fn must_dash(game: Game) -> Bool {
 
 // The large words in the middle of the screen.
 pub fn headline(game: Game) -> Text {
-  spec is_starting = game.stage == :racing and game.stage_ticks.abs() < ticks_per_second
+  spec is_starting = game.stage == :racing and game.stage_ticks < ticks_per_second
   claim (result == "Flying start!") == (is_starting and game.has_flying_start)
   claim (result == "Scuttle!") == (is_starting and not game.has_flying_start)
 
