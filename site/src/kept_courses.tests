@@ -5,10 +5,6 @@ import ./playing {
   keeping, lay_late, lay_straight, open_title, score, standings, start_night, start_rematch,
   store_course, straight_trot, trot_standings,
 }
-import ./rules/attempt { rematch_on }
-import ./rules/course { Course }
-import ./rules/night { Night }
-import ./rules/packing
 import ./rules/players { dithering, entered, homeward, laid, roundabout, straight_course }
 import ./rules/replay { replay }
 import ./views/words { race_time }

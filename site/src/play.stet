@@ -1,10 +1,10 @@
 // The night that's being played.
 import page
-import storage
 import ./art/camera { Camera, camera_for }
 import ./art/effects { Recent, effect_seconds }
 import ./controls
-import ./rules/attempt { Attempt, rematch_on }
+import ./kept_courses
+import ./rules/attempt { Attempt }
 import ./rules/game { Game }
 import ./rules/happening { Happening }
 import ./rules/night { Night }
@@ -25,9 +25,6 @@ pub var attempt = poster()
 pub var camera = poster_camera
 pub var recents = List<Recent>()
 
-// The course or its record should have been saved, and couldn't be.
-pub var is_unsaved = false
-
 pub live is_steerable = @mode == :playing and @attempt.game.stage is not :over(_)
 
 // The verdict waits a moment, so that the ending can be seen.
@@ -37,6 +34,8 @@ pub live is_verdict_due =
 // Time that has passed on the screen but not yet in the game. It's rounded to the nearest tick, so
 // that frames of nearly the same length get the same number of ticks.
 var seconds_owed = 0.0
+
+live other_tabs = kept_courses.watch(on.outside_change: kept_courses.hear_other_tab(edit @attempt))
 
 // The title screen is a still from the first night, just after the first nose.
 fn poster() -> Attempt {
@@ -59,15 +58,13 @@ pub fn show_title() {
 pub fn begin(night: Night) { start(Attempt(night, page.uuid())) }
 
 pub fn race_again() {
-  catch_up()
+  kept_courses.catch_up(edit @attempt)
   start(@attempt.rematch() else panic("only a course is raced again"))
 }
 
-pub fn race_kept(night: Night) {
-  saved.reread_course(night)
-  again = rematch_on(saved.courses[Int(night)] else return) else return saved.discard_course(night)
-  start(again)
-}
+pub fn race_kept(night: Night) { start(kept_courses.rematch(night) else return) }
+
+pub fn keep_course() { kept_courses.choose(edit @attempt) }
 
 pub fn restart() {
   if @attempt.is_rematch { race_again() } else { begin(@attempt.game.night) }
@@ -76,7 +73,6 @@ pub fn restart() {
 fn start(take fresh: Attempt) {
   @mode = :playing
   @attempt = fresh
-  @is_unsaved = false
   @camera = camera_for(@attempt.game)
   @recents = []
   controls.forget_pointers()
@@ -150,33 +146,5 @@ fn enter_stage() {
   sound.play_stage(@attempt.game)
   if @attempt.game.stage is not :over(_) { return }
   if @attempt.tally() is not none { saved.enter_score(@attempt) }
-  catch_up()
-  @attempt.enter_time()
-  offer_course()
-}
-
-pub fn keep_course() {
-  catch_up()
-  offer_course(is_chosen: true)
-}
-
-fn offer_course(is_chosen: Bool = false) {
-  @is_unsaved = not saved.offer_course(@attempt.course, is_chosen)
-}
-
-// A tab that was asleep isn't told what others have saved, so it looks whenever that matters.
-fn catch_up() {
-  saved.reread_course(@attempt.course.night)
-  if saved.courses[Int(@attempt.course.night)] is some(kept) { @attempt.hear_of(kept) }
-}
-
-live other_tabs = storage.watch(saved.course_prefix, on.outside_change: hear_other_tab())
-
-fn hear_other_tab() {
-  for night in Night.all { saved.reread_course(night) }
-  kept = saved.courses[Int(@attempt.course.night)] else return
-  @attempt.hear_of(kept)
-
-  // The browser has no lock, so a slower time may have been saved over ours in the same instant.
-  if @attempt.course.is_same_as(kept) { offer_course() }
+  kept_courses.enter_time(edit @attempt)
 }

@@ -3,6 +3,7 @@ import test_tabs { css, open_tab, role }
 import ./playing {
   album_of, await_card, check_card_fits, dash_home, lay_straight, score, start_night, straight_trot,
 }
+import ./rules/night { Night }
 
 with test_tabs
 

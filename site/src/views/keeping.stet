@@ -1,12 +1,12 @@
 // The line on an end card that says whether a course is kept, and offers to keep one that isn't.
+import ../kept_courses
 import ../play
 import ../rules/course { Course }
-import ../saved
 import ./words { race_time }
 
 pub view Keeping(course: Course) {
-  live is_kept = saved.courses[Int(course.night)]?.is_same_as(course) == true
-  live kept_time = saved.courses[Int(course.night)]?.time()
+  live is_kept = kept_courses.has(course)
+  live kept_time = kept_courses.record_time(course.night)
 
   // The card may appear under a thumb that's still pressing to dash.
   var is_ready = false
@@ -18,9 +18,9 @@ pub view Keeping(course: Course) {
 
   <div class="keeping">
     <p class="aside" role="status">
-      if play.is_unsaved and @is_kept {
+      if kept_courses.is_unsaved and @is_kept {
         <strong>"This record couldn’t be saved, and lasts until you leave the course."</strong>
-      } else if play.is_unsaved {
+      } else if kept_courses.is_unsaved {
         <strong>"This course couldn’t be saved, and lasts until you leave it. "</strong>
       } else if @is_kept {
         "This course is kept."

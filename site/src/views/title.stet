@@ -1,5 +1,6 @@
 // The first screen, where a night is chosen.
 import icons { Icon }
+import ../kept_courses
 import ../play
 import ../rules/night { Night }
 import ../saved
@@ -22,7 +23,7 @@ pub view Title() {
         for night in Night.all {
           <div role="group" aria-label="Night {night.number()}">
             <NightButton night={night}/>
-            if saved.courses[Int(night)]?.time() is some(record) {
+            if kept_courses.record_time(night) is some(record) {
               <button class="rematch" on.click={play.race_kept(night)}>
                 "Rematch " <small>"Record {race_time(record)}"</small>
               </button>
