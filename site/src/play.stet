@@ -76,7 +76,7 @@ fn start(take fresh: Attempt) {
   @camera = camera_for(@attempt.game)
   @recents = []
   controls.forget_pointers()
-  enter_stage()
+  sound.play_cue(@attempt.game)
 }
 
 // The canvas may never hear of a button or a finger that's lifted while a card covers it.
@@ -122,12 +122,8 @@ pub fn run_frame(seconds: F64, window: Vector) {
 
     happenings.append(@attempt.advance(tick_wish))
     @seconds_owed -= tick_seconds
-    ticks = @attempt.game.stage_ticks
-    if ticks == 0 {
-      enter_stage()
-    } else if @attempt.game.stage == :countdown and ticks % ticks_per_second == 0 {
-      sound.play_beep()
-    }
+    sound.play_cue(@attempt.game)
+    if @attempt.game.stage is :over(_) and @attempt.game.stage_ticks == 0 { save_result() }
   }
 
   @camera.follow(@attempt.game, seconds)
@@ -142,9 +138,7 @@ fn notice(take happening: Happening) {
   @recents.push(Recent { happening })
 }
 
-fn enter_stage() {
-  sound.play_stage(@attempt.game)
-  if @attempt.game.stage is not :over(_) { return }
+fn save_result() {
   if @attempt.tally() is not none { saved.enter_score(@attempt) }
   kept_courses.enter_time(edit @attempt)
 }

@@ -2,6 +2,7 @@
 import browser
 import ./rules/game { Game }
 import ./rules/happening { Happening }
+import ./rules/ticks { ticks_per_second }
 import ./saved
 
 // A browser allows sound only after a click or a key press, so this is made for the first note.
@@ -93,14 +94,16 @@ pub fn play_happening(happening: Happening) {
   }
 }
 
-// For one number of the countdown.
-pub fn play_beep() { slide(:triangle, 392.0, 392.0, 0.2) }
-
-pub fn play_stage(game: Game) {
+// Plays the cue that's due in this tick, if any. Each stage has one as it begins, and the countdown
+// has one for each of its numbers.
+pub fn play_cue(game: Game) {
+  is_due =
+    game.stage_ticks == 0 or (game.stage == :countdown and game.stage_ticks % ticks_per_second == 0)
+  if not is_due { return }
   match game.stage {
     :opening => slide(:triangle, 70.0, 260.0, 1.7)
     :seeping => slide(:sawtooth, 120.0, 42.0, 0.8, volume: 0.24)
-    :countdown => play_beep()
+    :countdown => slide(:triangle, 392.0, 392.0, 0.2)
     :racing if game.has_flying_start => {
       slide(:sawtooth, 196.0, 1568.0, 0.35, volume: 0.1)
       slide(:triangle, 1568.0, 1568.0, 0.3, delay: 0.3)
