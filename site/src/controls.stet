@@ -1,6 +1,8 @@
-// The keys, the mouse and the fingers, boiled down to one direction.
+// The keys, the mouse and the fingers, boiled down to one wish for each tick.
 import ./pointers { Device, Pointers }
+import ./rules/game { Game }
 import ./rules/vector { Vector, xy }
+import ./rules/wish { Wish, pointing_nowhere }
 
 const dead_zone = 6.0
 
@@ -24,11 +26,22 @@ pub fn is_steering_key(event: KeyEvent) -> Bool {
 
 fn is_holding() -> Bool { not @held_keys.is_empty() or @pointing.is_any_down() }
 
+// Whatever may be a press is made through this, which notices if nothing was held before it.
+fn watch_for_fresh_press(change: fn()) {
+  was_holding = is_holding()
+  change()
+  if is_holding() and not was_holding { @is_fresh_press = true }
+}
+
 // Keys are followed on every screen, so that one can be held ready before play goes on.
 pub fn press_key(event: KeyEvent) {
   if not is_steering_key(event) { return }
-  if not is_holding() and not event.repeat { @is_fresh_press = true }
-  @held_keys.add(event.code)
+  if event.repeat {
+    // It has been down all along, even if it was forgotten when the tab was left.
+    @held_keys.add(event.code)
+  } else {
+    watch_for_fresh_press(() => { @held_keys.add(event.code) })
+  }
 
   // Otherwise a mouse that's lying idle would take over between key presses.
   @pointing.forget_idle_mouse()
@@ -41,14 +54,12 @@ fn device_of(event: PointerEvent) -> Device {
 }
 
 pub fn press_pointer(event: PointerEvent) {
-  if not is_holding() { @is_fresh_press = true }
-  @pointing.press(event.id, device_of(event), xy(event.x, event.y))
+  watch_for_fresh_press(() => @pointing.press(event.id, device_of(event), xy(event.x, event.y)))
 }
 
+// A finger that a pause or a restart let go of is pressed again by moving.
 pub fn move_pointer(event: PointerEvent) {
-  was_holding = is_holding()
-  @pointing.move(event.id, device_of(event), xy(event.x, event.y))
-  if is_holding() and not was_holding { @is_fresh_press = true }
+  watch_for_fresh_press(() => @pointing.move(event.id, device_of(event), xy(event.x, event.y)))
 }
 
 pub fn lift_pointer(event: PointerEvent) { @pointing.lift(event.id) }
@@ -58,7 +69,7 @@ pub fn forget_pointers() { @pointing = Pointers() }
 
 // The way that the player is steering, from their place on the screen. The stink follows a mouse
 // wherever it is, but a beetle `needs_press`, since letting go is its brake.
-pub fn wish(player: Vector, needs_press: Bool) -> Vector? {
+pub fn aim(player: Vector, needs_press: Bool) -> Vector? {
   var keyed = Vector {}
   for code in @held_keys { keyed += direction_of(code) else Vector {} }
   if keyed != Vector {} { return keyed }
@@ -67,11 +78,16 @@ pub fn wish(player: Vector, needs_press: Bool) -> Vector? {
   if pointed.length() > dead_zone { pointed } else { none }
 }
 
-// The wish for one tick of the countdown, where a dash lasts until the player lets go. They may do
-// that and press again between two ticks, or point nowhere for a while without letting go.
-pub fn countdown_wish(aim: Vector?, is_dash_under_way: Bool) -> Vector? {
-  has_let_go = @is_fresh_press
+// Turns the frame's `aim` into the wish for the game's next tick. Call it once for each tick, since
+// it uses up a fresh press. The two differ only in the countdown, where a dash lasts until the
+// player lets go of everything.
+pub fn take_wish(aim: Vector?, game: Game) -> Wish {
+  if game.stage != :countdown { return aim }
+
+  // A fresh press during a dash means that the player let go between two ticks. A replay has only
+  // the wishes to go by, so the letting go is given this tick, and the new dash begins in the next.
+  has_let_go = @is_fresh_press and game.dash_ticks > 0
   @is_fresh_press = false
-  if has_let_go and is_dash_under_way { return none }
-  if aim is none and is_holding() { Vector {} } else { aim }
+  if has_let_go { return none }
+  if aim is none and is_holding() { pointing_nowhere } else { aim }
 }

@@ -110,17 +110,12 @@ task play_tuba {
 pub fn run_frame(seconds: F64, window: Vector) {
   if @mode != :playing { return }
   player = @camera.frame(window).pixel_of(@attempt.game.place())
-  wish = controls.wish(player, @attempt.game.race is not none)
+  aim = controls.aim(player, @attempt.game.race is not none)
   var happenings = List<Happening>()
   @seconds_owed += seconds
   while @seconds_owed > tick_seconds / 2.0 {
-    tick_wish = if @attempt.game.stage == :countdown {
-      controls.countdown_wish(wish, @attempt.game.dash_ticks > 0)
-    } else {
-      wish
-    }
-
-    happenings.append(@attempt.advance(tick_wish))
+    wish = controls.take_wish(aim, @attempt.game)
+    happenings.append(@attempt.advance(wish))
     @seconds_owed -= tick_seconds
     sound.play_cue(@attempt.game)
     if @attempt.game.stage is :over(_) and @attempt.game.stage_ticks == 0 { save_result() }

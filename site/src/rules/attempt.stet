@@ -2,13 +2,13 @@
 // again.
 import ./beetle { Beetle }
 import ./course { Course, Run, has_true_record }
-import ./game { Game, is_dash }
+import ./game { Game }
 import ./ghost { Ghost }
 import ./happening { Happening }
 import ./night { Night }
 import ./replay { Steering, play_tick, replay, replayed, ticked }
 import ./score { Tally, tally_of }
-import ./vector { Vector }
+import ./wish { Wish, is_dash }
 
 pub type Attempt {
   pub readonly game: Game,
@@ -57,7 +57,7 @@ pub type Attempt {
   }
 
 // The player dashed before the countdown's last half second, and hasn't let go since.
-spec fn has_early_dash(steering: [Vector?]) -> Bool {
+spec fn has_early_dash(steering: [Wish]) -> Bool {
   any began in 0..min(300, steering.size) {
     is_dash(steering[began]) and every later in began..steering.size { steering[later] is not none }
   }
@@ -114,7 +114,7 @@ fn rematch_from(course: Course, start: Frozen<Game>) -> Attempt {
 }
 
 // Plays one tick, and returns what happened in it.
-pub fn Attempt.advance(edit self, wish: Vector?) -> List<Happening> {
+pub fn Attempt.advance(edit self, wish: Wish) -> List<Happening> {
   // Only the game and the steering decide what happens next and what's heard, ghost or no ghost.
   claim identical((@game, result), ticked(old @game, wish))
   claim @is_rematch == old @is_rematch

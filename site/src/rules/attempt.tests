@@ -31,7 +31,7 @@ test "the first race sets the record, and only a lower time beats it" {
   expect dashed.course.time() == 994 and dashed.is_new_record
 
   // A tie that's steered differently, a slower race and a lost one.
-  (wish, time) = each<(Vector?, Int?)>((xy(-2, 0), 994), (none, 2177), (xy(0, 1), none))
+  (wish, time) = each<(Wish, Int?)>((xy(-2, 0), 994), (none, 2177), (xy(0, 1), none))
   last = entered(again(dashed), _ => wish)
   expect last.game.race_time() == time and last.course == dashed.course and not last.is_new_record
 }
@@ -45,7 +45,7 @@ test "the standings stay as they were when the player got home, though the rival
 }
 
 // Mostly careful, but it veers now and then, and once goes right over the edge.
-fn erratic(game: Game, seed: Int) -> Vector? {
+fn erratic(game: Game, seed: Int) -> Wish {
   if game.stage == :racing and 360 < game.stage_ticks < 500 { return xy(0, -1) }
   var luck = random.new(seed + game.house.tick / 60)
   if luck.below(5) == 0 { toward(luck.float() * tau) } else { careful(game) }

@@ -7,6 +7,7 @@
 import ./ticks { hundredths_of, tick_seconds, ticks_per_second }
 import ./trail { Trail, leads_to, step_cm, step_length }
 import ./vector { Vector, toward, turn_between, turned }
+import ./wish { Wish }
 
 pub const hairs_per_cm = 100
 
@@ -89,7 +90,7 @@ fn Beetle.top_speed(self, trail: Trail) -> F64 { (290.0 + trail.lump.width() * 1
 pub fn Beetle.launch(edit self, trail: Trail) { @speed = @top_speed(trail) }
 
 // Moves on for a tick. With a wish it dashes that way, and with none it follows its nose.
-pub fn Beetle.run(edit self, trail: Trail, wish: Vector?, wind: Vector) {
+pub fn Beetle.run(edit self, trail: Trail, wish: Wish, wind: Vector) {
   claim 0 <= @to_go <= max(old @to_go - crawl, 0)
   claim if wish is none and old @tumble == 0 {
     @tumble == 0 and @to_go <= max(old @to_go - trot, 0)

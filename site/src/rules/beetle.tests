@@ -11,7 +11,7 @@ fn road(width: Int, bend: F64 = 0.0) -> Trail {
 }
 
 // Returns how many ticks it took to get home, and whether it fell off on the way.
-fn run_home(trail: Trail, steer: fn(Beetle) -> Vector?) -> (Int, Bool) {
+fn run_home(trail: Trail, steer: fn(Beetle) -> Wish) -> (Int, Bool) {
   var beetle = Beetle(:you, trail), ticks = 0, fell = false
   while not beetle.is_home() {
     beetle.run(trail, steer(beetle), still)

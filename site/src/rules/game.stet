@@ -8,6 +8,7 @@ import ./race { Race }
 import ./ticks { ticks_per_second }
 import ./trail { Trail, step_cm }
 import ./vector { Vector }
+import ./wish { Wish, is_dash, pointing_nowhere }
 
 pub const opening_ticks = 2 * ticks_per_second
 pub const countdown_ticks = 3 * ticks_per_second
@@ -93,10 +94,9 @@ spec fn to_go(game: Game) -> Int {
   if game.race is some(race) { race.player.to_go } else { 0 }
 }
 
-pub spec fn is_dash(wish: Vector?) -> Bool { wish is some(aim) and (aim.x != 0.0 or aim.y != 0.0) }
-
-// Plays one tick. `wish` is the way that the player is steering, if they are.
-pub fn Game.advance(edit self, wish: Vector?, edit happenings: List<Happening>) {
+// Plays one tick. A `wish` of none means that the player has let go, and one of zero that they
+// haven't, but are pointing nowhere (see wish.stet).
+pub fn Game.advance(edit self, wish: Wish, edit happenings: List<Happening>) {
   // The route is never redrawn, and it's left exactly as it is once the beetles are found.
   claim @trail.points.size >= old @trail.points.size
   claim every i, point in old @trail.points { identical(@trail.points[i], point) }
@@ -297,7 +297,7 @@ fn Game.begin(edit self, stage: Stage) {
   @stage_ticks = 0
 }
 
-fn Game.seep(edit self, wish: Vector?, edit happenings: List<Happening>) {
+fn Game.seep(edit self, wish: Wish, edit happenings: List<Happening>) {
   proved require @stage == :seeping
 
   @bloom -= 1
@@ -320,11 +320,10 @@ fn Game.begin_countdown(edit self) {
   @begin(:countdown)
 }
 
-// A wish of zero is a hold that points nowhere. It isn't dashing, but it doesn't end a dash.
-fn Game.count_down(edit self, wish: Vector?) {
+fn Game.count_down(edit self, wish: Wish) {
   proved require @stage == :countdown
 
-  is_dashing = wish is some(aim) and aim != Vector {}
+  is_dashing = wish is some(aim) and aim != pointing_nowhere
   @dash_ticks = if is_dashing or (wish is not none and @dash_ticks > 0) {
     @dash_ticks + 1
   } else {
@@ -337,7 +336,7 @@ fn Game.count_down(edit self, wish: Vector?) {
   if @has_flying_start and edit @race is some(race) { race.player.launch(@trail) }
 }
 
-fn Game.run_race(edit self, wish: Vector?, edit happenings: List<Happening>) {
+fn Game.run_race(edit self, wish: Wish, edit happenings: List<Happening>) {
   proved require @race is not none
 
   edit race = @race else panic("a race is set up before it's run")

@@ -7,7 +7,7 @@ import ./players {
 import ./score { tally_of }
 import ./vector { toward, xy }
 
-fn up_to_quota(game: Game) -> Vector? {
+fn up_to_quota(game: Game) -> Wish {
   if game.house.crowd.fallen.size < game.night.quota { greedy(game) } else { straight(game) }
 }
 
@@ -91,7 +91,7 @@ test "greed makes the road longer and thinner" {
   expect swerving.length() > plain.length() and swerving.lump.width() < plain.lump.width() - 15.0
 }
 
-fn in_circles(game: Game) -> Vector? { xy(400, -120) - game.place() }
+fn in_circles(game: Game) -> Wish { xy(400, -120) - game.place() }
 
 test "the bloom collapses on a stink that dawdles" {
   game = played(:first, in_circles, hands_off)
@@ -111,7 +111,7 @@ test "a late stink is given time to trot home, but not to keep falling off" {
   var game = Game(:first)
   go_out(edit game, it => if it.seconds_left() > 24 { in_circles(it) } else { straight(it) })
   expect game.stage == :countdown and game.seconds_left() > 30
-  (wish, ending) = each<(Vector?, Ending)>((none, :home(5)), (xy(0, 1), :collapsed))
+  (wish, ending) = each<(Wish, Ending)>((none, :home(5)), (xy(0, 1), :collapsed))
   come_home(edit game, _ => wish)
   expect game.stage == :over(ending)
 }
@@ -193,7 +193,7 @@ test "a dash that begins in the countdown's last half second is a flying start, 
 
 test "only the dash that's under way at the start counts, wherever it turns" {
   (left, up, nowhere) = (some(xy(-1, 0)), some(xy(0, -1)), some(xy(0, 0)))
-  (holds, is_flying) = each<(List<(Vector?, Int)>, Bool)>(
+  (holds, is_flying) = each<(List<(Wish, Int)>, Bool)>(
     ([(left, 240), (none, 90), (left, 30)], true),
     ([(left, 329), (none, 1), (left, 30)], true),
     ([(none, 300), (up, 30), (left, 30)], true),
@@ -233,7 +233,7 @@ test "a flying start on night 2 scores only by the time that it saves" {
 
 test "a dash that's let go before the start leaves no trace, however it was steered" (
   night: Night,
-  holds: List<(Vector?, u8)>,
+  holds: List<(Wish, u8)>,
 ) {
   set_time_limit(120s)
   var game = laid(night, straight).game, idle = copy game

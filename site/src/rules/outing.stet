@@ -7,6 +7,7 @@ import ./stink { Stink }
 import ./ticks { ticks_per_second }
 import ./trail { Trail, step_length }
 import ./vector { Vector, toward }
+import ./wish { Wish }
 
 // A faint adds to the chain if it comes this soon after the last.
 const chain_ticks = ticks_per_second * 8 / 5
@@ -26,7 +27,7 @@ pub fn Outing.advance(
   edit self,
   edit trail: Trail,
   edit house: Glasshouse,
-  wish: Vector?,
+  wish: Wish,
   edit happenings: List<Happening>,
 ) -> Progress {
   claim if result == :searching and is_up_a_nose(trail, house) {

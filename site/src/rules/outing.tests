@@ -30,7 +30,7 @@ fn Hall.move_visitor(edit self, ticket: Int, shift: Vector) {
   @house.crowd = Crowd(queue)
 }
 
-fn Hall.drift(edit self, seconds: Int, wish: Vector? = Vector { x: 1.0 }) -> Progress {
+fn Hall.drift(edit self, seconds: Int, wish: Wish = Vector { x: 1.0 }) -> Progress {
   for _ in 0..seconds * ticks_per_second {
     @house.advance(edit @happenings)
     progress = @outing.advance(edit @trail, edit @house, wish, edit @happenings)
@@ -133,6 +133,6 @@ test "a fan blows the stink off its line the way that it spins, steered or not" 
   spin = each(1.0, -1.0)
   var hall = hall_with([])
   hall.house.garden.fans = [Fan { center: xy(560, 0), spin }]
-  _ = hall.drift(3, wish: each<Vector?>(xy(1, 0), none))
+  _ = hall.drift(3, wish: each<Wish>(xy(1, 0), none))
   expect hall.trail.tip().y * spin < -60.0
 }

@@ -7,7 +7,8 @@ import ./course { Course, Run }
 import ./game { countdown_ticks }
 import ./night { Night }
 import ./replay { Steering }
-import ./vector { Vector, xy }
+import ./vector { xy }
+import ./wish { Wish }
 
 // A wish, and the ticks that it was held for. Its every bit is kept, or a replay would drift.
 data Hold { wish: (F64, F64)?, ticks: u16 }
@@ -53,13 +54,13 @@ pub fn unpack(text: Str, night: Night) -> Course? {
 }
 
 // The steering that some holds stand for.
-spec fn spelled_out(holds: [Hold]) -> [Vector?] { holds.flat_map(hold => wishes_in(hold)) }
+spec fn spelled_out(holds: [Hold]) -> [Wish] { holds.flat_map(hold => wishes_in(hold)) }
 
-spec fn wishes_in(hold: Hold) -> [Vector?] {
+spec fn wishes_in(hold: Hold) -> [Wish] {
   range_list(0, hold.ticks).map(_ => hold.wish.map(((x, y)) => xy(x, y)))
 }
 
-fn holds_in(steering: [Vector?]) -> List<Hold> {
+fn holds_in(steering: [Wish]) -> List<Hold> {
   claim identical(spelled_out(result), steering)
 
   var holds = List<Hold>()

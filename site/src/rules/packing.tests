@@ -7,7 +7,7 @@ import ./replay { replay }
 test "any course is read back as it was packed" (
   id: Text,
   night: Night,
-  wishes: List<Vector?>,
+  wishes: List<Wish>,
   held: u8,
   time: Int,
 ) {
@@ -26,7 +26,7 @@ test "any course is read back as it was packed" (
 }
 
 // Unlike `==`, this tells 0.0 from -0.0.
-fn exactly(steering: [Vector?]) -> List<Text> {
+fn exactly(steering: [Wish]) -> List<Text> {
   steering.map(wish => if wish is some(aim) { "{aim.x} {aim.y} {1.0 / aim.y}" } else { "none" })
 }
 

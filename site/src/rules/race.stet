@@ -7,6 +7,7 @@ import ./night { Night }
 import ./ticks { tick_seconds }
 import ./trail { Trail }
 import ./vector { Vector, toward }
+import ./wish { Wish }
 
 const belly_radius = 30.0
 const beetle_radius = 13.0
@@ -57,7 +58,7 @@ pub fn Race.move_player(
   edit self,
   trail: Trail,
   edit house: Glasshouse,
-  wish: Vector?,
+  wish: Wish,
   edit happenings: List<Happening>,
 ) {
   scuttle(edit @player, trail, edit house, wish, edit happenings)
@@ -95,7 +96,7 @@ fn favorite_lane(breed: Breed, trail: Trail) -> F64 {
 
 // A rival weaves a little. It eases off near the edge, except in the stretches where it's
 // daydreaming.
-fn rival_wish(rival: Beetle, trail: Trail) -> Vector? {
+fn rival_wish(rival: Beetle, trail: Trail) -> Wish {
   is_daydreaming = rival.breed != :sexton and (rival.to_go / 40_000 + Int(rival.breed)) % 6 == 0
   if rival.lane.abs() > trail.lump.width() * 0.42 and not is_daydreaming { return none }
   ahead = rival.distance() - 55.0
@@ -111,7 +112,7 @@ fn scuttle(
   edit runner: Beetle,
   trail: Trail,
   edit house: Glasshouse,
-  wish: Vector?,
+  wish: Wish,
   edit happenings: List<Happening>,
 ) {
   claim 0 <= runner.to_go <= max(old runner.to_go - crawl, 0)

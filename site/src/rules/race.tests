@@ -99,7 +99,7 @@ test "the gardener's boots cost time too" {
 }
 
 test "a fan blows a dashing beetle across the road, but not a trotting one" {
-  (spin, wish) = (each(1.0, -1.0), each<Vector?>(xy(-1, 0), none))
+  (spin, wish) = (each(1.0, -1.0), each<Wish>(xy(-1, 0), none))
   trail = straight_road()
   var house = tidy_house(), race = Race(trail, :first), happenings = List<Happening>()
   house.garden.fans = [Fan { center: xy(800, 0), spin }]

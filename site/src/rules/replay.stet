@@ -2,13 +2,13 @@
 // is laid again for a rematch, and how a ghost repeats a run.
 import ./game { Game }
 import ./happening { Happening }
-import ./vector { Vector }
+import ./wish { Wish }
 
-// The player's wish in each tick.
-pub type Steering = List<Vector?>
+// The player's wish in each tick. A wish of zero isn't the same as none (see wish.stet).
+pub type Steering = List<Wish>
 
 // Plays one tick, and returns what happened in it.
-pub fn play_tick(edit game: Game, wish: Vector?) -> List<Happening> {
+pub fn play_tick(edit game: Game, wish: Wish) -> List<Happening> {
   var happenings = List<Happening>()
   game.advance(wish, edit happenings)
   happenings
@@ -16,18 +16,18 @@ pub fn play_tick(edit game: Game, wish: Vector?) -> List<Happening> {
 
 // For claims: the game after a tick, and what happened in it. A spec function would have to prove
 // that no tick panics.
-pub fn ticked(game: Game, wish: Vector?) -> (Game, List<Happening>) {
+pub fn ticked(game: Game, wish: Wish) -> (Game, List<Happening>) {
   var next = game
   happenings = play_tick(edit next, wish)
   (next, happenings)
 }
 
-pub spec fn replayed(start: Game, steering: [Vector?]) -> Game {
+pub spec fn replayed(start: Game, steering: [Wish]) -> Game {
   if steering.is_empty() { return start }
   ticked(replayed(start, steering[..steering.size - 1]), steering[steering.size - 1]).0
 }
 
-pub fn replay(start: Game, steering: [Vector?]) -> Game {
+pub fn replay(start: Game, steering: [Wish]) -> Game {
   claim identical(result, replayed(start, steering))
 
   var game = start
