@@ -96,23 +96,24 @@ spec fn to_go(game: Game) -> Int {
 
 // Plays one tick. A `wish` of none means that the player has let go, and one of zero that they
 // haven't, but are pointing nowhere (see wish.stet).
+//
+// Each heading among the claims is a rule in README.md, and they're in the same order.
 pub fn Game.advance(edit self, wish: Wish, edit happenings: List<Happening>) {
-  // The route is never redrawn, and it's left exactly as it is once the beetles are found.
-  claim @trail.points.size >= old @trail.points.size
-  claim every i, point in old @trail.points { identical(@trail.points[i], point) }
-  claim if old @stage != :seeping { identical(@trail, old @trail) }
-  claim if old @stage != :opening and old @stage != :seeping {
-    @stage != :opening and @stage != :seeping
+  // # One lump a night
+  // Each faint costs it one pinch, and a stink goes on only while it could reach the beetles.
+  claim @trail.lump.whole == old @trail.lump.whole
+  claim @trail.lump.pinched - old @trail.lump.pinched
+    == (@house.crowd.fallen.size - old @house.crowd.fallen.size) * old @trail.lump.pinch_size
+  claim if old @stage == :seeping and @stage == :seeping { can_reach_beetles(self) }
+
+  // # A grazed nose faints
+  // Whatever the wind or the steering, no tick of the way out passes over a grazed nose.
+  spec down = old @house.crowd.fallen.size
+  claim if old @stage == :seeping and @stage == :seeping and is_up_a_nose(@trail, @house) {
+    @house.crowd.fallen.size > down
   }
 
-  // Everyone stays where they fell, and nobody goes missing.
-  claim @house.crowd.fallen.size >= old @house.crowd.fallen.size
-  claim every i, body in old @house.crowd.fallen { identical(@house.crowd.fallen[i], body) }
-  claim @house.crowd.size() == old @house.crowd.size()
-
-  // Only the owner of a grazed nose faints. They fall at the trail's tip, and the stink gets a
-  // burst.
-  spec down = old @house.crowd.fallen.size
+  // Only its owner faints. They fall at the trail's tip, and the stink gets a burst.
   claim if @house.crowd.fallen.size > down {
     body = @house.crowd.fallen[down]
     old @stage == :seeping
@@ -122,43 +123,65 @@ pub fn Game.advance(edit self, wish: Wish, edit happenings: List<Happening>) {
       and @outing.stink.burst == 1.0
   }
 
-  // Whatever the wind or the steering, no tick of the way out passes over a grazed nose.
-  claim if old @stage == :seeping and @stage == :seeping and is_up_a_nose(@trail, @house) {
-    @house.crowd.fallen.size > down
-  }
-
-  // Each faint drops one hat, and no hat or pram is ever tidied away.
+  // # Everyone stays where they fell
+  // Nobody goes missing. Each faint drops one hat, and no hat or pram is ever tidied away.
+  claim @house.crowd.fallen.size >= old @house.crowd.fallen.size
+  claim every i, body in old @house.crowd.fallen { identical(@house.crowd.fallen[i], body) }
+  claim @house.crowd.size() == old @house.crowd.size()
   claim @house.props.size - old @house.props.size
     == @house.crowd.fallen.size - old @house.crowd.fallen.size
 
-  // It's the same night throughout, with the same fans and the same gardener.
-  claim @night == old @night and identical(@house.garden, old @house.garden)
-  claim identical(@house.gardener, old @house.gardener)
-
-  // There's one lump, and each faint costs it one pinch.
-  claim @trail.lump.whole == old @trail.lump.whole
-  claim @trail.lump.pinched - old @trail.lump.pinched
-    == (@house.crowd.fallen.size - old @house.crowd.fallen.size) * old @trail.lump.pinch_size
-
-  // The course can always be finished. Every race begins with time to trot home, a beetle that
-  // isn't steered keeps that until it's there, and no beetle is ever stuck.
-  claim if old @stage == :seeping and @stage == :countdown { can_trot_home(self) }
-  claim if can_trot_home(old self) and wish is none {
-    can_trot_home(self) or @stage is :over(:home(_))
+  // # The course is your exact route
+  // The route is never redrawn, and it's left exactly as it is once the way out is over.
+  claim @trail.points.size >= old @trail.points.size
+  claim every i, point in old @trail.points { identical(@trail.points[i], point) }
+  claim if old @stage != :seeping { identical(@trail, old @trail) }
+  claim if old @stage != :opening and old @stage != :seeping {
+    @stage != :opening and @stage != :seeping
   }
 
-  claim if old @stage == :racing { to_go(self) <= max(to_go(old self) - crawl, 0) }
-
-  // The race is the whole length of the trail, and nobody is home until they've run it.
-  claim if old @stage == :seeping and @stage == :countdown {
-    to_go(self) == (@trail.points.size - 1) * step_cm * hairs_per_cm
-  }
-
-  // No stretch of it is skipped: the player waits for the start, and then goes at most 10 cm a
-  // tick.
-  claim if old @stage == :countdown and not @has_flying_start { identical(@race, old @race) }
+  // No stretch of it is skipped. The player goes at most 10 cm a tick, and is home only at its end.
   claim if old @stage == :racing { to_go(self) >= to_go(old self) - 10 * hairs_per_cm }
+  claim if @stage is :over(:home(_)) and @stage != old @stage {
+    old @stage == :racing and to_go(self) == 0
+  }
 
+  // # Reaching the beetles starts the countdown
+  // It starts when the trail gets to the far end, and no sooner.
+  claim if old @stage == :seeping and old @trail.tip().x < @house.garden.length <= @trail.tip().x {
+    @stage == :countdown
+  }
+
+  claim if @stage == :countdown and @stage != old @stage { @trail.tip().x >= @house.garden.length }
+
+  // The race is then against tonight's rivals, over the whole trail, with every clock at nothing.
+  // The player has time to trot home, and four seconds more.
+  claim if old @stage == :seeping and @stage == :countdown {
+    @race is some(race)
+      and identical(race, Race(@trail, @night))
+      and to_go(self) == (@trail.points.size - 1) * step_cm * hairs_per_cm
+      and race.player.ticks == 0
+      and (every rival in race.rivals { rival.ticks == 0 })
+      and can_trot_home(self)
+      and to_go(self) <= trot * (@bloom - 4 * ticks_per_second)
+  }
+
+  // A reprieve is only given then, and isn't a tick longer than that takes.
+  claim if @reprieve != old @reprieve {
+    old @stage == :seeping
+      and @stage == :countdown
+      and @reprieve > old @reprieve
+      and to_go(self) > trot * (@bloom - 1 - 4 * ticks_per_second)
+  }
+
+  // The countdown takes three seconds, and nothing else starts the race.
+  claim if old @stage == :countdown {
+    @stage == (if old @stage_ticks + 1 < 3 * ticks_per_second { :countdown } else { :racing })
+  }
+
+  claim if @stage == :racing { old @stage is :countdown | :racing }
+
+  // # A flying start takes a late dash
   // In the countdown, a dash lasts until it's let go. One that has lasted for no more than half a
   // second when the countdown ends is a flying start.
   claim @dash_ticks
@@ -177,7 +200,7 @@ pub fn Game.advance(edit self, wish: Wish, edit happenings: List<Happening>) {
       old @has_flying_start
     }
 
-  // A flying start puts the player at the road's top speed, and changes nothing else in the race.
+  // That puts the player at the road's top speed. The countdown changes nothing else in the race.
   claim if @has_flying_start != old @has_flying_start {
     speed = (290.0 + @trail.lump.width() * 1.2) * (old @race?.player.pace else 0.0)
     old @stage == :countdown
@@ -186,16 +209,10 @@ pub fn Game.advance(edit self, wish: Wish, edit happenings: List<Happening>) {
       and identical(@race, some(Race { ..before, player: Beetle { ..before.player, speed } }))
   }
 
-  claim if @stage == :racing { old @stage is :countdown | :racing }
-  claim if @stage is :over(:home(_)) and @stage != old @stage {
-    old @stage == :racing and to_go(self) == 0
-  }
+  claim if old @stage == :countdown and not @has_flying_start { identical(@race, old @race) }
 
-  // The rivals are tonight's, and they keep running for as long as the player does.
-  claim if old @stage == :seeping and @stage == :countdown {
-    @race is some(race) and identical(race, Race(@trail, @night))
-  }
-
+  // # The others race you
+  // They keep running for as long as the player does, and skip nothing either.
   claim if old @stage == :racing
       and @stage == :racing
       and old @race is some(before)
@@ -205,11 +222,35 @@ pub fn Game.advance(edit self, wish: Wish, edit happenings: List<Happening>) {
     }
   }
 
-  // The clocks start from nothing, and the player's counts each tick of the race and no other.
-  claim if old @stage == :seeping and @stage == :countdown and @race is some(race) {
-    race.player.ticks == 0 and every rival in race.rivals { rival.ticks == 0 }
+  // # It can always be finished
+  // A beetle that isn't steered keeps its time to trot home until it's there, and none is stuck.
+  claim if can_trot_home(old self) and wish is none {
+    can_trot_home(self) or @stage is :over(:home(_))
   }
 
+  claim if old @stage == :racing { to_go(self) <= max(to_go(old self) - crawl, 0) }
+
+  // The bloom's own time runs only while the player can steer, and nobody plays on without any.
+  claim @bloom - @reprieve
+    == old @bloom - old @reprieve - (if old @stage is :seeping | :racing { 1 } else { 0 })
+  claim if @stage == old @stage and @stage is :seeping | :racing { @bloom > 0 }
+
+  // A night is only lost when its time has run out or its lump won't last.
+  claim if @stage == :over(:collapsed) and @stage != old @stage { @bloom <= 0 }
+  claim if @stage == :over(:snapped) and @stage != old @stage {
+    @trail.lump.steps_left() <= 0 or not can_reach_beetles(self)
+  }
+
+  // # "Come first" is for the winner
+  // The player's place is one behind each rival that's home already, and an ending is final.
+  claim if @stage is :over(:home(position)) and old @stage == :racing {
+    @race is some(race) and position == 1 + race.rivals.count(rival => rival.to_go <= 0)
+  }
+
+  claim if old @stage is :over(_) { @stage == old @stage and @bloom == old @bloom }
+
+  // # A record never gets slower
+  // The player's clock counts each tick of the race, and stops at its end.
   claim if old @stage == :racing and old @race is some(before) and @race is some(race) {
     race.player.ticks == before.player.ticks + 1
   }
@@ -218,61 +259,16 @@ pub fn Game.advance(edit self, wish: Wish, edit happenings: List<Happening>) {
     @race is some(race) and race.player.ticks == before.player.ticks
   }
 
-  // The player's place is one behind each rival that's home already, and an ending is final.
-  claim if @stage is :over(:home(position)) and old @stage == :racing {
-    @race is some(race) and position == 1 + race.rivals.count(rival => rival.to_go <= 0)
-  }
+  // # What those rules take for granted
+  // It's the same night throughout, with the same fans and the same gardener.
+  claim @night == old @night and identical(@house.garden, old @house.garden)
+  claim identical(@house.gardener, old @house.gardener)
 
-  claim if old @stage is :over(_) { @stage == old @stage and @bloom == old @bloom }
-
-  // The flower takes two seconds to open, and the countdown three to start the race.
+  // Each stage counts its own ticks, and the flower takes two seconds to open.
   claim @stage_ticks == (if @stage == old @stage { old @stage_ticks + 1 } else { 0 })
   claim if old @stage == :opening {
     @stage == (if old @stage_ticks + 1 < 2 * ticks_per_second { :opening } else { :seeping })
   }
-
-  claim if old @stage == :countdown {
-    @stage == (if old @stage_ticks + 1 < 3 * ticks_per_second { :countdown } else { :racing })
-  }
-
-  // The bloom's own time runs only while the player can steer, and a reprieve is kept apart from
-  // it.
-  claim @bloom - @reprieve
-    == old @bloom - old @reprieve - (if old @stage is :seeping | :racing { 1 } else { 0 })
-
-  // Every race begins with four seconds more than a trot needs.
-  claim if old @stage == :seeping and @stage == :countdown {
-    to_go(self) <= trot * (@bloom - 4 * ticks_per_second)
-  }
-
-  // A reprieve is only given then, and isn't a tick longer than that takes.
-  claim if @reprieve != old @reprieve {
-    old @stage == :seeping
-      and @stage == :countdown
-      and @reprieve > old @reprieve
-      and to_go(self) > trot * (@bloom - 1 - 4 * ticks_per_second)
-  }
-
-  // Nobody plays on once the bloom's time has run out.
-  claim if @stage == old @stage and @stage is :seeping | :racing { @bloom > 0 }
-
-  // A night is only lost when its time has run out or its lump won't last, and the beetles are at
-  // the far end.
-  claim if @stage != old @stage {
-    match @stage {
-      :over(:collapsed) => @bloom <= 0
-      :over(:snapped) => @trail.lump.steps_left() <= 0 or not can_reach_beetles(self)
-      :countdown => @trail.tip().x >= @house.garden.length
-      else => true
-    }
-  }
-
-  // Nobody is left steering a stink that has reached the beetles, or is too thin to get there.
-  claim if old @stage == :seeping and old @trail.tip().x < @house.garden.length <= @trail.tip().x {
-    @stage == :countdown
-  }
-
-  claim if old @stage == :seeping and @stage == :seeping { can_reach_beetles(self) }
 
   @stage_ticks += 1
   @house.advance(edit happenings)
