@@ -36,20 +36,14 @@ pub fn Course.is_same_as(self, other: Course) -> Bool {
 // Whether it's to be saved in the place of whatever is `kept` for its night. `is_chosen` says that
 // the player has asked to keep it.
 pub fn Course.replaces(self, kept: Course?, is_chosen: Bool) -> Bool {
+  // Nobody loses a kept course without asking to, or finds that its record has got slower. What
+  // makes a course the same is spelled out, so that a slip in `is_same_as` can't hide here.
   claim result
     == (@record is some(mine)
       and if kept is some(other) and other.record is some(best) {
-        if @is_same_as(other) { mine.time < best.time } else { is_chosen }
+        is_same = @id == other.id and @night == other.night and @way_out == other.way_out
+        if is_same { mine.time < best.time } else { is_chosen }
       })
-
-  // Nobody loses a kept course without asking to, or finds that its record has got slower.
-  claim if result and kept is some(other) and other.record is some(best) {
-    if @id == other.id and @night == other.night and @way_out == other.way_out {
-      @record is some(mine) and mine.time <= best.time
-    } else {
-      is_chosen
-    }
-  }
 
   time = @time() else return false
   other = kept else return true
