@@ -250,7 +250,7 @@ test "a course that doesn't lead to the beetles counts as none" {
   tab = open_title()
   store_course(tab, Course { ..straight_course(:first, homeward), way_out: [] })
   tab.click(rematch_button(:first))
-  expect nights(tab)[0] == "1. Members’ Preview"
+  expect nights(tab)[0] == "1. Members’ Preview" and tab.stored(:local, "course/first") is none
 }
 
 // What another tab would save, after a race in that time on the course that's kept.
